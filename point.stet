@@ -1,0 +1,70 @@
+// Exact points, in fractions of the cell.
+
+import ./problem { Problem }
+
+// This leaves room in an Int for the few sums that a turn or a reflection takes.
+pub const max_number = 1_000_000_000_000_000_000
+
+pub type Numerator = Int where -max_number <= it <= max_number
+type HalfDenominator = Int where 1 <= it <= max_number / 2
+
+// The place that's x / denominator of the way along the cell's first side, and y / denominator
+// along its second.
+//
+// The denominator is the smallest even one that will do, so `==` compares places. It's even because
+// glides move by half a cell, and so no transform ever has to change it.
+pub type Point {
+  pub readonly x: Numerator,
+  pub readonly y: Numerator,
+  internal readonly half: HalfDenominator,  // The numerator of half a cell.
+}
+
+pub Point is Equal
+
+// Returns the point (x / over, y / over).
+pub fn Point.new(x: Int, y: Int, over: Int = 1) -> Point fails Problem {
+  claim if succeeds {
+    result.x * over == x * result.denominator() and result.y * over == y * result.denominator()
+  }
+
+  claim if over != 0 and [x, y, over].all(n => -max_number <= 2 * n <= max_number) { succeeds }
+
+  if over == 0 { fail Problem.zero_denominator }
+  if min(min(x, y), over) == Int.min_value() { fail Problem.out_of_range }
+
+  common = x.gcd(y).gcd(over) * over.sign()
+  lowest = over / common
+  scale: i128 = if lowest % 2 == 0 { 1 } else { 2 }
+  proof divides_in_turn(x, x.gcd(y), common)
+  proof divides_in_turn(y, x.gcd(y), common)
+  prove over == lowest * common
+  Point {
+    x: Numerator.of(x / common * scale) else fail Problem.out_of_range,
+    y: Numerator.of(y / common * scale) else fail Problem.out_of_range,
+    half: HalfDenominator.of(lowest * scale / 2) else fail Problem.out_of_range,
+  }
+}
+
+pub fn Point.denominator(self) -> Int { 2 * @half }
+
+// Prints each coordinate in its lowest terms, as in "(1/3, -2)".
+pub Point is Shown {
+  fn text(self) -> Text {
+    "({fraction_text(@x, @denominator())}, {fraction_text(@y, @denominator())})"
+  }
+}
+
+fn fraction_text(numerator: Numerator, denominator: Int) -> Text {
+  require denominator > 0
+
+  common = numerator.gcd(denominator)
+  if common == denominator { return "{numerator / common}" }
+  "{numerator / common}/{denominator / common}"
+}
+
+proof fn divides_in_turn(n: Int, divisor: Int, factor: Int) {
+  require factor != 0, divisor % factor == 0, if divisor == 0 { n == 0 } else { n % divisor == 0 }
+  claim n == n / factor * factor
+
+  if divisor != 0 { prove n == n / divisor * (divisor / factor) * factor }
+}
