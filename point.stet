@@ -47,6 +47,15 @@ pub fn Point.new(x: Int, y: Int, over: Int = 1) -> Point fails Problem {
 
 pub fn Point.denominator(self) -> Int { 2 * @half }
 
+// Returns another point with this one's denominator, which has to be the smallest for it too.
+internal fn Point.with_numerators(self, x: i128, y: i128) -> Point fails Problem {
+  Point {
+    x: Numerator.of(x) else fail Problem.out_of_range,
+    y: Numerator.of(y) else fail Problem.out_of_range,
+    half: @half,
+  }
+}
+
 // Prints each coordinate in its lowest terms, as in "(1/3, -2)".
 pub Point is Shown {
   fn text(self) -> Text {

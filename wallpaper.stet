@@ -4,8 +4,13 @@ pub module
 
 import ./point
 import ./problem
+import ./transform
 
+pub type Entry = transform.Entry
+pub type Halves = transform.Halves
+pub type Handedness = transform.Handedness
 pub type Numerator = point.Numerator
-
+pub type Operation = transform.Operation
 pub type Point = point.Point
 pub type Problem = problem.Problem
+pub type Transform = transform.Transform

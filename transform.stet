@@ -1,0 +1,138 @@
+// Exact slides, turns and reflections, in fractions of the cell.
+
+import ./point { Point }
+import ./problem { Problem }
+
+pub type Entry = Int where -1 <= it <= 1
+pub type Halves = Int where 0 <= it <= 1
+pub type Handedness = same | mirrored
+
+// A symmetry, leaving aside slides by whole cells. It takes (x, y) to
+// (xx * x + xy * y + halves_x / 2, yx * x + yy * y + halves_y / 2).
+pub data Operation {
+  xx: Entry = 0,
+  xy: Entry = 0,
+  yx: Entry = 0,
+  yy: Entry = 0,
+  halves_x: Halves = 0,
+  halves_y: Halves = 0,
+} where xx * yy - xy * yx == 1 or xx * yy - xy * yx == -1
+
+// An operation, and then a slide by whole cells along the first and second sides.
+pub data Transform { operation: Operation, column: Int = 0, row: Int = 0 }
+
+pub const identity = Operation { xx: 1, yy: 1 }
+
+fn Operation.determinant(self) -> Int { @xx * @yy - @xy * @yx }
+
+pub fn Operation.handedness(self) -> Handedness {
+  if @determinant() == 1 { :same } else { :mirrored }
+}
+
+// Returns the numerators of the moved point, over the denominator that it had.
+internal fn Operation.numerators(self, point: Point) -> (Int, Int) {
+  x = @xx * point.x + @xy * point.y + @halves_x * point.half
+  y = @yx * point.x + @yy * point.y + @halves_y * point.half
+  (x, y)
+}
+
+// Returns the operation that does this one and then `next`. That may be none for operations of
+// different groups, whose product can be a shear.
+internal fn Operation.then(self, next: Operation) -> Operation? {
+  Operation {
+    xx: try Entry.of(next.xx * @xx + next.xy * @yx),
+    xy: try Entry.of(next.xx * @xy + next.xy * @yy),
+    yx: try Entry.of(next.yx * @xx + next.yy * @yx),
+    yy: try Entry.of(next.yx * @xy + next.yy * @yy),
+    halves_x: (next.xx * @halves_x + next.xy * @halves_y + next.halves_x).floor_mod(2),
+    halves_y: (next.yx * @halves_x + next.yy * @halves_y + next.halves_y).floor_mod(2),
+  }
+}
+
+internal fn Operation.inverse(self) -> Operation {
+  sign = @determinant()
+  Operation {
+    xx: sign * @yy,
+    xy: -sign * @xy,
+    yx: -sign * @yx,
+    yy: sign * @xx,
+    halves_x: (@yy * @halves_x + @xy * @halves_y).floor_mod(2),
+    halves_y: (@yx * @halves_x + @xx * @halves_y).floor_mod(2),
+  }
+}
+
+// Whether the transform takes `from` exactly onto `to`. This has no limit on its numbers.
+pub spec fn Transform.carries(self, from: Point, to: Point) -> Bool {
+  o = @operation
+  to.half == from.half
+    and to.x == o.xx * from.x + o.xy * from.y + (o.halves_x + 2 * @column) * from.half
+    and to.y == o.yx * from.x + o.yy * from.y + (o.halves_y + 2 * @row) * from.half
+}
+
+pub fn Transform.apply(self, point: Point) -> Point fails Problem {
+  claim if succeeds { @carries(point, result) }
+  claim if fails {
+    every to: Point { not @carries(point, to) }
+  }
+
+  (x, y) = @operation.numerators(point)
+  denominator = i128(point.denominator())
+  point.with_numerators(x + @column * denominator, y + @row * denominator)
+}
+
+pub fn Transform.handedness(self) -> Handedness { @operation.handedness() }
+
+// Returns the transform that does this one and then `next`. Both should come from one pattern.
+pub fn Transform.then(self, next: Transform) -> Transform fails Problem {
+  operation = @operation.then(next.operation) else fail Problem.unrelated_transforms
+  (x, y) = next.operation.turned(@slide_in_halves())
+  (next_x, next_y) = next.slide_in_halves()
+  with_slide(operation, x + next_x, y + next_y)
+}
+
+// Returns the transform that undoes this one, which takes an edit of a copy back to the motif.
+pub fn Transform.inverse(self) -> Transform fails Problem {
+  operation = @operation.inverse()
+  (x, y) = operation.turned(@slide_in_halves())
+  with_slide(operation, -x, -y)
+}
+
+// Returns where the origin goes, in half cells.
+internal fn Transform.slide_in_halves(self) -> (i128, i128) {
+  (2 * i128(@column) + @operation.halves_x, 2 * i128(@row) + @operation.halves_y)
+}
+
+fn Operation.turned(self, slide: (i128, i128)) -> (i128, i128) {
+  (@xx * slide.0 + @xy * slide.1, @yx * slide.0 + @yy * slide.1)
+}
+
+// The operation already holds the odd half of each slide.
+fn with_slide(operation: Operation, halves_x: i128, halves_y: i128) -> Transform fails Problem {
+  Transform {
+    operation,
+    column: Int.of(halves_x.floor_div(2)) else fail Problem.out_of_range,
+    row: Int.of(halves_y.floor_div(2)) else fail Problem.out_of_range,
+  }
+}
+
+pub Operation is Shown {
+  fn text(self) -> Text { "{Transform { operation: self }}" }
+}
+
+// Prints where (x, y) goes, as in "(-y+1/2, x-3)".
+pub Transform is Shown {
+  fn text(self) -> Text {
+    o = @operation
+    (x, y) = @slide_in_halves()
+    "({formula(o.xx, o.xy, x)}, {formula(o.yx, o.yy, y)})"
+  }
+}
+
+fn formula(x: Entry, y: Entry, halves: i128) -> Text {
+  slide = if halves % 2 == 0 { "{halves.abs() / 2}" } else { "{halves.abs()}/2" }
+  (term(x, "x") + term(y, "y") + term(halves, slide)).trim_prefix("+")
+}
+
+fn term(factor: i128, text: Str) -> Text {
+  if factor == 0 { "" } else if factor > 0 { "+{text}" } else { "-{text}" }
+}
