@@ -2,13 +2,16 @@
 
 pub module
 
+import ./group
 import ./point
 import ./problem
 import ./transform
 
 pub type Entry = transform.Entry
+pub type Group = group.Group
 pub type Halves = transform.Halves
 pub type Handedness = transform.Handedness
+pub type Lattice = group.Lattice
 pub type Numerator = point.Numerator
 pub type Operation = transform.Operation
 pub type Point = point.Point

@@ -1,0 +1,105 @@
+// The seventeen wallpaper groups, and the operations that each one generates.
+
+import ./transform { Operation, identity }
+
+// The kind of cell that a group needs.
+pub type Lattice = oblique | rectangular | rhombic | square | hexagonal
+
+pub table Group | lattice: Lattice {
+  p1            | :oblique
+  p2            | :oblique
+  pm            | :rectangular
+  pg            | :rectangular
+  cm            | :rhombic
+  pmm           | :rectangular
+  pmg           | :rectangular
+  pgg           | :rectangular
+  cmm           | :rhombic
+  p4            | :square
+  p4m           | :square
+  p4g           | :square
+  p3            | :hexagonal
+  p3m1          | :hexagonal
+  p31m          | :hexagonal
+  p6            | :hexagonal
+  p6m           | :hexagonal
+}
+
+// The largest group, p6m, has this many operations.
+const max_operations = 12
+
+const half_turn = Operation { xx: -1, yy: -1 }
+const quarter_turn = Operation { xy: -1, yx: 1 }
+const third_turn = Operation { xy: -1, yx: 1, yy: -1 }  // For a cell of 120 degrees.
+const mirror = Operation { xx: -1, yy: 1 }
+const diagonal_mirror = Operation { xy: 1, yx: 1 }
+const cross_mirror = Operation { xy: -1, yx: -1 }
+const shifted_mirror = Operation { xx: -1, yy: 1, halves_x: 1 }
+const glide = Operation { xx: -1, yy: 1, halves_y: 1 }
+const shifted_glide = Operation { xx: -1, yy: 1, halves_x: 1, halves_y: 1 }
+
+// The origins and axes are those of the International Tables for Crystallography, except that cm
+// and cmm are on their rhombic cell.
+internal fn Group.generators(self) -> List<Operation> {
+  match self {
+    :p1 => []
+    :p2 => [half_turn]
+    :pm => [mirror]
+    :pg => [glide]
+    :cm => [diagonal_mirror]
+    :pmm => [half_turn, mirror]
+    :pmg => [half_turn, shifted_mirror]
+    :pgg => [half_turn, shifted_glide]
+    :cmm => [half_turn, diagonal_mirror]
+    :p4 => [quarter_turn]
+    :p4m => [quarter_turn, mirror]
+    :p4g => [quarter_turn, shifted_glide]
+    :p3 => [third_turn]
+    :p3m1 => [third_turn, cross_mirror]
+    :p31m => [third_turn, diagonal_mirror]
+    :p6 => [third_turn, half_turn]
+    :p6m => [third_turn, half_turn, diagonal_mirror]
+  }
+}
+
+// Whether the list has the identity, and the inverses and products of all that's in it.
+pub spec fn is_group(operations: [Operation]) -> Bool {
+  operations.has(identity)
+    and (every a in operations { operations.has(a.inverse()) })
+    and every a in operations {
+      every b in operations { a.then(b) is some(product) and operations.has(product) }
+    }
+}
+
+// Returns all that the generators make. The identity is first, and the mirrored operations are
+// last.
+internal fn generate(generators: [Operation]) -> List<Operation> {
+  claim is_group(result)
+
+  var operations: List<Operation> = [identity]
+  operations.extend(generators)
+  while missing_from(operations) is some(operation) {
+    invariant operations.has(identity)
+    decreases max_operations - operations.size
+
+    if operations.size >= max_operations { panic("the generators make a wallpaper group") }
+    operations.push(operation)
+  }
+
+  operations.sorted_by(operation => operation.handedness() == :mirrored)
+}
+
+// Returns an inverse or a product that the list lacks.
+fn missing_from(operations: [Operation]) -> Operation? {
+  claim if result is none and operations.has(identity) { is_group(operations) }
+
+  for a in operations {
+    if not operations.has(a.inverse()) { return a.inverse() }
+    for b in operations {
+      product = a.then(b) else panic("the generators suit one kind of cell")
+      if not operations.has(product) { return product }
+    }
+  }
+
+  none
+}
