@@ -1,6 +1,13 @@
 // The ways in which a call of this package can be refused.
 
-pub type Problem = zero_denominator | out_of_range | unrelated_transforms
+import ./group { Group, Lattice }
+
+pub type Problem =
+  | zero_denominator
+  | out_of_range
+  | unrelated_transforms
+  | impossible_cell
+  | unsuitable_cell(Group)
 
 pub Problem is Shown {
   fn text(self) -> Text {
@@ -8,6 +15,17 @@ pub Problem is Shown {
       :zero_denominator => "a point's denominator can't be 0"
       :out_of_range => "the exact answer needs a number beyond 10^18"
       :unrelated_transforms => "the two transforms don't belong to one pattern"
+      :impossible_cell =>
+        "a cell needs finite sides above 0, and an angle between 0 and 180 degrees"
+      :unsuitable_cell(group) => "{group.name} needs a cell with {needs(group.lattice)}"
     }
   }
+}
+
+table needs(lattice: Lattice) -> Str {
+  :oblique     => "any shape"
+  :rectangular => "a right angle"
+  :rhombic     => "equal sides"
+  :square      => "equal sides and a right angle"
+  :hexagonal   => "equal sides and an angle of 120 or 60 degrees"
 }

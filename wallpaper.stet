@@ -2,11 +2,14 @@
 
 pub module
 
+import ./cell
 import ./group
+import ./pattern
 import ./point
 import ./problem
 import ./transform
 
+pub type Cell = cell.Cell
 pub type Entry = transform.Entry
 pub type Group = group.Group
 pub type Halves = transform.Halves
@@ -14,6 +17,7 @@ pub type Handedness = transform.Handedness
 pub type Lattice = group.Lattice
 pub type Numerator = point.Numerator
 pub type Operation = transform.Operation
+pub type Pattern = pattern.Pattern
 pub type Point = point.Point
 pub type Problem = problem.Problem
 pub type Transform = transform.Transform

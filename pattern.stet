@@ -1,0 +1,37 @@
+// A wallpaper group on a cell that suits it.
+
+import ./cell { Cell }
+import ./group { Group, generate, is_group }
+import ./problem { Problem }
+import ./transform { Operation, Transform }
+
+pub type Pattern {
+  pub readonly group: Group,
+  pub readonly cell: Cell,
+  // The identity is first, and the mirrored operations are last.
+  pub readonly operations: List<Operation>,
+}
+  claim @cell.suits(@group.lattice)
+  claim is_group(@operations)
+
+pub fn Pattern.new(group: Group, cell: Cell) -> Pattern fails Problem {
+  claim succeeds == cell.suits(group.lattice)
+  claim if succeeds { result.group == group and identical(result.cell, cell) }
+
+  if not cell.suits(group.lattice) { fail Problem.unsuitable_cell(group) }
+
+  var generators = group.generators()
+  if group.lattice == :hexagonal and cell.degrees == 60.0 {
+    generators = generators.map(with_second_side_reversed)
+  }
+
+  Pattern { group, cell, operations: generate(generators) }
+}
+
+// A cell of 60 degrees is one of 120 whose second side points the other way.
+fn with_second_side_reversed(operation: Operation) -> Operation {
+  Operation { ..operation, xy: -operation.xy, yx: -operation.yx }
+}
+
+// Whether the transform is one of the pattern's symmetries.
+pub fn Pattern.has(self, transform: Transform) -> Bool { @operations.has(transform.operation) }
