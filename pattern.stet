@@ -1,9 +1,12 @@
 // A wallpaper group on a cell that suits it.
 
+part fold
+
 import ./cell { Cell }
 import ./group { Group, generate, is_group }
+import ./point { Point }
 import ./problem { Problem }
-import ./transform { Operation, Transform }
+import ./transform { Operation, Transform, identity }
 
 pub type Pattern {
   pub readonly group: Group,

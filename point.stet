@@ -56,6 +56,19 @@ internal fn Point.with_numerators(self, x: i128, y: i128) -> Point fails Problem
   }
 }
 
+// The same, but it slides the point by whole cells into the home cell, so it can't fail.
+internal fn Point.with_wrapped_numerators(self, x: Int, y: Int) -> Point {
+  Point { x: x.floor_mod(@denominator()), y: y.floor_mod(@denominator()), half: @half }
+}
+
+// Whether the point is in the home cell, where 0 <= x < 1 and 0 <= y < 1.
+pub spec fn Point.is_home(self) -> Bool { 0 <= @x < 2 * @half and 0 <= @y < 2 * @half }
+
+// Orders the points that have one denominator, by y and then by x.
+internal fn Point.is_before(self, other: Point) -> Bool {
+  @y < other.y or (@y == other.y and @x < other.x)
+}
+
 // Prints each coordinate in its lowest terms, as in "(1/3, -2)".
 pub Point is Shown {
   fn text(self) -> Text {

@@ -36,6 +36,18 @@ internal fn Operation.numerators(self, point: Point) -> (Int, Int) {
   (x, y)
 }
 
+// Returns the moved point, slid by whole cells into the home cell.
+internal fn Operation.image(self, point: Point) -> Point {
+  (x, y) = @numerators(point)
+  point.with_wrapped_numerators(x, y)
+}
+
+// Returns the column and the row of the cell that the moved point is in.
+internal fn Operation.cell_of(self, point: Point) -> (Int, Int) {
+  (x, y) = @numerators(point)
+  (x.floor_div(point.denominator()), y.floor_div(point.denominator()))
+}
+
 // Returns the operation that does this one and then `next`. That may be none for operations of
 // different groups, whose product can be a shear.
 internal fn Operation.then(self, next: Operation) -> Operation? {

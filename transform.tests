@@ -1,5 +1,5 @@
 import ./point { max_number }
-import ./samples { Near }
+import ./tests/samples { Near }
 
 const glide = Transform { operation: Operation { xx: -1, yy: 1, halves_y: 1 }, column: 2 }
 const third_turn = Transform { operation: Operation { xy: -1, yx: 1, yy: -1 } }
