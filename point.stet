@@ -1,5 +1,7 @@
 // Exact points, in fractions of the cell.
 
+part proofs/point
+
 import ./problem { Problem }
 
 // This leaves room in an Int for the few sums that a turn or a reflection takes.
@@ -18,6 +20,7 @@ pub type Point {
   pub readonly y: Numerator,
   internal readonly half: HalfDenominator,  // The numerator of half a cell.
 }
+  claim share_no_factor(@x, @y, @half)
 
 pub Point is Equal
 
@@ -38,6 +41,8 @@ pub fn Point.new(x: Int, y: Int, over: Int = 1) -> Point fails Problem {
   proof divides_in_turn(x, x.gcd(y), common)
   proof divides_in_turn(y, x.gcd(y), common)
   prove over == lowest * common
+  proof quotients_share_no_factor(x, y, over, common)
+  proof evened_share_no_factor(x / common, y / common, lowest, scale)
   Point {
     x: Numerator.of(x / common * scale) else fail Problem.out_of_range,
     y: Numerator.of(y / common * scale) else fail Problem.out_of_range,
@@ -47,8 +52,10 @@ pub fn Point.new(x: Int, y: Int, over: Int = 1) -> Point fails Problem {
 
 pub fn Point.denominator(self) -> Int { 2 * @half }
 
-// Returns another point with this one's denominator, which has to be the smallest for it too.
+// Returns another point with this one's denominator.
 internal fn Point.with_numerators(self, x: i128, y: i128) -> Point fails Problem {
+  proved require share_no_factor(x, y, @half)
+
   Point {
     x: Numerator.of(x) else fail Problem.out_of_range,
     y: Numerator.of(y) else fail Problem.out_of_range,
@@ -58,6 +65,11 @@ internal fn Point.with_numerators(self, x: i128, y: i128) -> Point fails Problem
 
 // The same, but it slides the point by whole cells into the home cell, so it can't fail.
 internal fn Point.with_wrapped_numerators(self, x: Int, y: Int) -> Point {
+  proved require share_no_factor(x, y, @half)
+
+  proof slid_share_no_factor(x, y, @half, -2 * x.floor_div(2 * @half), -2 * y.floor_div(2 * @half))
+  prove x.floor_mod(2 * @half) == x + -2 * x.floor_div(2 * @half) * @half
+  prove y.floor_mod(2 * @half) == y + -2 * y.floor_div(2 * @half) * @half
   Point { x: x.floor_mod(@denominator()), y: y.floor_mod(@denominator()), half: @half }
 }
 
@@ -84,9 +96,12 @@ fn fraction_text(numerator: Numerator, denominator: Int) -> Text {
   "{numerator / common}/{denominator / common}"
 }
 
-proof fn divides_in_turn(n: Int, divisor: Int, factor: Int) {
-  require factor != 0, divisor % factor == 0, if divisor == 0 { n == 0 } else { n % divisor == 0 }
-  claim n == n / factor * factor
-
-  if divisor != 0 { prove n == n / divisor * (divisor / factor) * factor }
+// Numbers share no factor exactly when some multiples of them add up to 1.
+pub spec fn share_no_factor(a: Int, b: Int, c: Int) -> Bool {
+  opaque
+  any weights: Weights { weights.total(a, b, c) == 1 }
 }
+
+pub spec data Weights { a: Int, b: Int, c: Int }
+
+pub spec fn Weights.total(self, a: Int, b: Int, c: Int) -> Int { @a * a + @b * b + @c * c }

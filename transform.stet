@@ -1,6 +1,6 @@
 // Exact slides, turns and reflections, in fractions of the cell.
 
-import ./point { Point }
+import ./point { Point, share_no_factor, slid_share_no_factor, turned_share_no_factor }
 import ./problem { Problem }
 
 pub type Entry = Int where -1 <= it <= 1
@@ -31,6 +31,16 @@ pub fn Operation.handedness(self) -> Handedness {
 
 // Returns the numerators of the moved point, over the denominator that it had.
 internal fn Operation.numerators(self, point: Point) -> (Int, Int) {
+  claim share_no_factor(result.0, result.1, point.half)
+
+  proof turned_share_no_factor(point.x, point.y, point.half, @xx, @xy, @yx, @yy)
+  proof slid_share_no_factor(
+    @xx * point.x + @xy * point.y,
+    @yx * point.x + @yy * point.y,
+    point.half,
+    @halves_x,
+    @halves_y,
+  )
   x = @xx * point.x + @xy * point.y + @halves_x * point.half
   y = @yx * point.x + @yy * point.y + @halves_y * point.half
   (x, y)
@@ -89,6 +99,7 @@ pub fn Transform.apply(self, point: Point) -> Point fails Problem {
 
   (x, y) = @operation.numerators(point)
   denominator = i128(point.denominator())
+  proof slid_share_no_factor(x, y, point.half, 2 * @column, 2 * @row)
   point.with_numerators(x + @column * denominator, y + @row * denominator)
 }
 
