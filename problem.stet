@@ -8,6 +8,7 @@ pub type Problem =
   | unrelated_transforms
   | impossible_cell
   | unsuitable_cell(Group)
+  | empty_shape
 
 pub Problem is Shown {
   fn text(self) -> Text {
@@ -18,6 +19,7 @@ pub Problem is Shown {
       :impossible_cell =>
         "a cell needs finite sides above 0, and an angle between 0 and 180 degrees"
       :unsuitable_cell(group) => "{group.name} needs a cell with {needs(group.lattice)}"
+      :empty_shape => "a shape needs at least one point"
     }
   }
 }

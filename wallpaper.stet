@@ -7,6 +7,7 @@ import ./group
 import ./pattern
 import ./point
 import ./problem
+import ./shape
 import ./transform
 
 pub type Cell = cell.Cell
@@ -20,4 +21,5 @@ pub type Operation = transform.Operation
 pub type Pattern = pattern.Pattern
 pub type Point = point.Point
 pub type Problem = problem.Problem
+pub type Shape = shape.Shape
 pub type Transform = transform.Transform

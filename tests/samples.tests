@@ -1,9 +1,13 @@
 // Values for generated tests.
 
+import random
+
 import ../cell { Cell }
 import ../group { Group }
 import ../pattern { Pattern }
 import ../point { Point }
+import ../shape { Shape }
+import ./model { Dot, Figure }
 
 type Twelfths = Int where -30 <= it <= 30
 
@@ -27,4 +31,19 @@ pub fn Near.point(self) -> Point {
 pub fn pattern_of(group: Group, is_acute: Bool = false) -> Pattern {
   degrees = if group.lattice != :hexagonal { 90.0 } else if is_acute { 60.0 } else { 120.0 }
   Pattern(group, Cell(1.0, 1.0, degrees))
+}
+
+// A figure of one to five dots, each within `reach` of the origin both ways.
+pub fn random_figure(edit rng: random.Rng, reach: Int) -> Figure {
+  var dots = List<Dot>()
+  for _ in 0..=rng.below(5) {
+    dots.push(Dot { x: rng.below(2 * reach + 1) - reach, y: rng.below(2 * reach + 1) - reach })
+  }
+
+  Figure { dots, is_filled: rng.below(2) == 0 }
+}
+
+pub fn shape_of(figure: Figure, over: Int) -> Shape {
+  points = figure.dots.map(dot => Point(dot.x, dot.y, over))
+  if figure.is_filled { Shape.polygon(points) } else { Shape.stroke(points) }
 }

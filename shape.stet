@@ -1,0 +1,69 @@
+// Dots, strokes and filled polygons. A motif is a shape, and so is a window.
+
+import ./geometry { segments_meet, winds_around }
+import ./point { Point }
+import ./problem { Problem }
+import ./transform { Transform }
+
+// A shape includes its edges and its ends, and its lines have no width.
+pub type Shape { pub readonly points: List<Point>, pub readonly is_filled: Bool }
+  where points.size > 0
+
+pub Shape is Equal
+
+pub fn Shape.dot(point: Point) -> Shape { Shape { points: [point], is_filled: false } }
+
+// Returns the straight lines from each point to the next.
+pub fn Shape.stroke(points: [Point]) -> Shape fails Problem {
+  if points.is_empty() { fail Problem.empty_shape }
+  Shape { points: copy points, is_filled: false }
+}
+
+// Returns a closed outline and all that it winds around, as SVG's nonzero rule fills it.
+pub fn Shape.polygon(corners: [Point]) -> Shape fails Problem {
+  if corners.is_empty() { fail Problem.empty_shape }
+  Shape { points: copy corners, is_filled: true }
+}
+
+// Returns the polygon that's parallel to the cell, from (x0, y0) / over to (x1, y1) / over.
+pub fn Shape.box(x0: Int, y0: Int, x1: Int, y1: Int, over: Int = 1) -> Shape fails Problem {
+  Shape.polygon([
+    Point(x0, y0, over),
+    Point(x1, y0, over),
+    Point(x1, y1, over),
+    Point(x0, y1, over),
+  ])
+}
+
+pub fn Shape.moved(self, transform: Transform) -> Shape fails Problem {
+  Shape { points: @points.map(point => transform.apply(point)), is_filled: @is_filled }
+}
+
+// Whether the two shapes share a point.
+pub fn Shape.meets(self, other: Shape) -> Bool {
+  // If no edges meet, then each shape is either all inside the other or all outside it.
+  if @surrounds(other.points[0]) { return true }
+  for index in 0..@points.size {
+    (from, to) = @edge(index)
+    if other.has_edge_meeting(from, to) { return true }
+  }
+
+  other.surrounds(@points[0])
+}
+
+fn Shape.surrounds(self, point: Point) -> Bool { @is_filled and winds_around(@points, point) }
+
+fn Shape.has_edge_meeting(self, from: Point, to: Point) -> Bool {
+  @points.size.any_below(index => {
+    (start, end) = @edge(index)
+    segments_meet(start, end, from, to)
+  })
+}
+
+// Returns the edge that ends at a point. A stroke's first has no length, so a dot has an edge too.
+fn Shape.edge(self, index: Int) -> (Point, Point) {
+  require 0 <= index < @points.size
+
+  before = if index > 0 { index - 1 } else if @is_filled { @points.size - 1 } else { 0 }
+  (@points[before], @points[index])
+}
