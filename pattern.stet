@@ -1,12 +1,13 @@
 // A wallpaper group on a cell that suits it.
 
-part fold
+part copies, fold, proofs/copies
 
 import ./cell { Cell }
 import ./group { Group, generate, is_group }
 import ./point { Point }
 import ./problem { Problem }
-import ./transform { Operation, Transform, identity }
+import ./shape { Shape }
+import ./transform { Handedness, Operation, Transform, identity }
 
 pub type Pattern {
   pub readonly group: Group,

@@ -9,6 +9,7 @@ pub type Problem =
   | impossible_cell
   | unsuitable_cell(Group)
   | empty_shape
+  | too_many_tries(Size)
 
 pub Problem is Shown {
   fn text(self) -> Text {
@@ -20,6 +21,7 @@ pub Problem is Shown {
         "a cell needs finite sides above 0, and an angle between 0 and 180 degrees"
       :unsuitable_cell(group) => "{group.name} needs a cell with {needs(group.lattice)}"
       :empty_shape => "a shape needs at least one point"
+      :too_many_tries(limit) => "the motif has more than {limit} placements to try (max_tries)"
     }
   }
 }

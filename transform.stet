@@ -83,12 +83,20 @@ internal fn Operation.inverse(self) -> Operation {
   }
 }
 
-// Whether the transform takes `from` exactly onto `to`. This has no limit on its numbers.
+// Whether the transform takes `from` exactly onto `to`.
 pub spec fn Transform.carries(self, from: Point, to: Point) -> Bool {
+  to.half == from.half and to.x == @exact_x(from) and to.y == @exact_y(from)
+}
+
+// The moved point's numerators, with no limit on their size.
+pub spec fn Transform.exact_x(self, point: Point) -> Int {
   o = @operation
-  to.half == from.half
-    and to.x == o.xx * from.x + o.xy * from.y + (o.halves_x + 2 * @column) * from.half
-    and to.y == o.yx * from.x + o.yy * from.y + (o.halves_y + 2 * @row) * from.half
+  o.xx * point.x + o.xy * point.y + (o.halves_x + 2 * @column) * point.half
+}
+
+pub spec fn Transform.exact_y(self, point: Point) -> Int {
+  o = @operation
+  o.yx * point.x + o.yy * point.y + (o.halves_y + 2 * @row) * point.half
 }
 
 pub fn Transform.apply(self, point: Point) -> Point fails Problem {

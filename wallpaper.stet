@@ -16,6 +16,7 @@ pub type Group = group.Group
 pub type Halves = transform.Halves
 pub type Handedness = transform.Handedness
 pub type Lattice = group.Lattice
+pub type MotifCopy = pattern.MotifCopy
 pub type Numerator = point.Numerator
 pub type Operation = transform.Operation
 pub type Pattern = pattern.Pattern

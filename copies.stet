@@ -1,0 +1,163 @@
+// Listing the copies of a motif that reach a window.
+
+part of pattern
+
+// One copy, which is `motif.moved(transform)`.
+pub data MotifCopy { transform: Transform, handedness: Handedness }
+
+// Returns the copies of the motif that share a point with the window. Where several symmetries put
+// each of the motif's points in the same place, only one is listed, which is unmirrored if any is.
+//
+// It tries each operation in each cell where the bounds of the motif and the window could overlap.
+// If that would be more than `max_tries` placements, it fails before it tries any.
+pub fn Pattern.copies(self, motif: Shape, window: Shape, max_tries: Size? = none) -> List<MotifCopy>
+    fails Problem {
+  claim if succeeds {
+    every listed in result {
+      @has(listed.transform) and listed.handedness == listed.transform.handedness()
+    }
+  }
+
+  claim if succeeds { are_distinct(result, motif) }
+
+  operations = @distinct_operations(motif)
+  if max_tries is some(limit)
+      and operations.sum(each => slides_to_try(each, motif, window).size()) > limit {
+    fail Problem.too_many_tries(limit)
+  }
+
+  var copies = List<MotifCopy>()
+  for index, operation in operations {
+    invariant are_distinct(copies, motif)
+    invariant every listed in copies { operations[..index].has(listed.transform.operation) }
+
+    more = copies_by(operation, motif, window)
+    prove every later in more {
+      every earlier in copies { not are_alike(later.transform, earlier.transform, motif) }
+    } by {
+      prove not repeats(operation, earlier.transform.operation, motif)
+      alike_only_if_repeated(later.transform, earlier.transform, motif)
+    }
+
+    copies.append(more)
+  }
+
+  copies
+}
+
+// Whether no two of the copies put every point of the motif in the same place.
+pub spec fn are_distinct(copies: [MotifCopy], motif: Shape) -> Bool {
+  every i in 0..copies.size {
+    every j in 0..i {
+      not are_alike(copies[i].transform, copies[j].transform, motif)
+    }
+  }
+}
+
+pub spec fn are_alike(a: Transform, b: Transform, motif: Shape) -> Bool {
+  every point in motif.points {
+    a.exact_x(point) == b.exact_x(point) and a.exact_y(point) == b.exact_y(point)
+  }
+}
+
+// Leaves out each operation whose copies an earlier one already makes.
+fn Pattern.distinct_operations(self, motif: Shape) -> List<Operation> {
+  claim every operation in result { @operations.has(operation) }
+  claim every i in 0..result.size {
+    every j in 0..i { not repeats(result[i], result[j], motif) }
+  }
+
+  var distinct = List<Operation>()
+  for operation in @operations {
+    if not distinct.any(earlier => repeats(operation, earlier, motif)) { distinct.push(operation) }
+  }
+
+  distinct
+}
+
+// Whether one slide by whole cells takes b's copy of each point onto a's.
+fn repeats(a: Operation, b: Operation, motif: Shape) -> Bool {
+  slide = cells_between(a, b, motif.points[0]) else return false
+  motif.points.all(point => cells_between(a, b, point) == slide)
+}
+
+// Returns the columns and rows from b's copy of the point to a's, if both are whole numbers.
+fn cells_between(a: Operation, b: Operation, point: Point) -> (Int, Int)? {
+  (a_x, a_y) = a.numerators(point)
+  (b_x, b_y) = b.numerators(point)
+  whole = point.denominator()
+  if (a_x - b_x) % whole != 0 or (a_y - b_y) % whole != 0 { return none }
+  ((a_x - b_x) / whole, (a_y - b_y) / whole)
+}
+
+fn copies_by(operation: Operation, motif: Shape, window: Shape) -> List<MotifCopy> fails Problem {
+  claim if succeeds {
+    every listed in result {
+      listed.transform.operation == operation and listed.handedness == operation.handedness()
+    }
+  }
+
+  claim if succeeds { are_distinct(result, motif) }
+
+  var copies = List<MotifCopy>()
+  slides = slides_to_try(operation, motif, window)
+  for row in slides.first_row..slides.last_row + 1 {
+    invariant are_in_order(copies)
+    invariant every listed in copies { listed.transform.row < row }
+
+    for column in slides.first_column..slides.last_column + 1 {
+      invariant are_in_order(copies)
+      invariant every listed in copies { comes_before(listed.transform, column, row) }
+
+      transform = Transform { operation, column, row }
+
+      // It's quicker to move the window back, since it usually has far fewer points than the motif.
+      if window.moved(transform.inverse()).meets(motif) {
+        copies.push(MotifCopy { transform, handedness: operation.handedness() })
+      }
+    }
+  }
+
+  proof slides_differ(copies, operation, motif)
+  copies
+}
+
+// A block of whole cells, or of slides by whole cells.
+data Block { first_column: Int, last_column: Int, first_row: Int, last_row: Int }
+
+fn Block.size(self) -> i128 {
+  (i128(@last_column) - @first_column + 1) * (i128(@last_row) - @first_row + 1)
+}
+
+// Returns the slides after which the operation's copy and the window may have a cell in common.
+fn slides_to_try(operation: Operation, motif: Shape, window: Shape) -> Block {
+  from = cells_around(operation, motif)
+  to = cells_around(identity, window)
+  Block {
+    first_column: to.first_column - from.last_column,
+    last_column: to.last_column - from.first_column,
+    first_row: to.first_row - from.last_row,
+    last_row: to.last_row - from.first_row,
+  }
+}
+
+// Returns the smallest block that holds the operation's copy of the shape.
+fn cells_around(operation: Operation, shape: Shape) -> Block {
+  start = operation.cell_of(shape.points[0])
+  var block = Block {
+    first_column: start.0,
+    last_column: start.0,
+    first_row: start.1,
+    last_row: start.1,
+  }
+
+  for point in shape.points {
+    (column, row) = operation.cell_of(point)
+    block.first_column = min(block.first_column, column)
+    block.last_column = max(block.last_column, column)
+    block.first_row = min(block.first_row, row)
+    block.last_row = max(block.last_row, row)
+  }
+
+  block
+}
