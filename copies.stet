@@ -101,6 +101,7 @@ fn copies_by(operation: Operation, motif: Shape, window: Shape) -> List<MotifCop
 
   var copies = List<MotifCopy>()
   slides = slides_to_try(operation, motif, window)
+  bounds = cells_around(identity, motif).outline()
   for row in slides.first_row..slides.last_row + 1 {
     invariant are_in_order(copies)
     invariant every listed in copies { listed.transform.row < row }
@@ -112,7 +113,9 @@ fn copies_by(operation: Operation, motif: Shape, window: Shape) -> List<MotifCop
       transform = Transform { operation, column, row }
 
       // It's quicker to move the window back, since it usually has far fewer points than the motif.
-      if window.moved(transform.inverse()).meets(motif) {
+      // Most of the misses in a slanted window don't even meet the motif's bounds.
+      view = window.moved(transform.inverse())
+      if view.meets(bounds) and view.meets(motif) {
         copies.push(MotifCopy { transform, handedness: operation.handedness() })
       }
     }
@@ -127,6 +130,10 @@ data Block { first_column: Int, last_column: Int, first_row: Int, last_row: Int 
 
 fn Block.size(self) -> i128 {
   (i128(@last_column) - @first_column + 1) * (i128(@last_row) - @first_row + 1)
+}
+
+fn Block.outline(self) -> Shape fails Problem {
+  Shape.box(@first_column, @first_row, @last_column + 1, @last_row + 1)
 }
 
 // Returns the slides after which the operation's copy and the window may have a cell in common.
