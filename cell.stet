@@ -1,7 +1,12 @@
 // The parallelogram that a pattern repeats.
 
+part page
+
 import ./group { Lattice }
+import ./point { Point }
 import ./problem { Problem }
+import ./shape { Shape }
+import ./transform { Operation, Transform }
 
 // The lengths of the first and second sides, in any unit, and the angle between them.
 pub type Cell { pub readonly a: F64, pub readonly b: F64, pub readonly degrees: F64 }

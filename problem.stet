@@ -10,6 +10,7 @@ pub type Problem =
   | unsuitable_cell(Group)
   | empty_shape
   | too_many_tries(Size)
+  | not_finite
 
 pub Problem is Shown {
   fn text(self) -> Text {
@@ -22,6 +23,7 @@ pub Problem is Shown {
       :unsuitable_cell(group) => "{group.name} needs a cell with {needs(group.lattice)}"
       :empty_shape => "a shape needs at least one point"
       :too_many_tries(limit) => "the motif has more than {limit} placements to try (max_tries)"
+      :not_finite => "a place on the page has to be finite"
     }
   }
 }

@@ -19,6 +19,8 @@ pub type Lattice = group.Lattice
 pub type MotifCopy = pattern.MotifCopy
 pub type Numerator = point.Numerator
 pub type Operation = transform.Operation
+pub type PageMatrix = cell.PageMatrix
+pub type PagePoint = cell.PagePoint
 pub type Pattern = pattern.Pattern
 pub type Point = point.Point
 pub type Problem = problem.Problem
