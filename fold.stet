@@ -5,6 +5,7 @@ part of pattern
 // Returns the representative of the point. Of its copies in the home cell, where 0 <= x < 1 and
 // 0 <= y < 1, that's the one with the least y, and then the least x.
 pub fn Pattern.fold(self, point: Point) -> Point {
+  claim never panics
   claim result.is_home()
   claim any operation in @operations { result == operation.image(point) }
   claim every operation in @operations { not operation.image(point).is_before(result) }

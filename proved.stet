@@ -31,6 +31,59 @@ pub proof fn only_copies_fold_together(pattern: Pattern, from: Point, to: Point)
   }
 }
 
+// The representative is one of the point's own copies.
+pub proof fn folds_to_a_copy(pattern: Pattern, point: Point) {
+  claim pattern.transform_between(point, pattern.fold(point)) is not none
+
+  prove identity.image(pattern.fold(point)) == pattern.fold(point)
+}
+
+pub proof fn inverse_carries_back(transform: Transform, from: Point, to: Point) {
+  require transform.carries(from, to)
+  claim if transform.inverse() returns back { back.carries(to, from) }
+
+  if transform.inverse() returns back {
+    spec o = back.operation
+    spec slide = transform.slide_in_halves()
+    prove o == transform.operation.inverse()
+    prove back.slide_in_halves().0 == -(o.xx * slide.0 + o.xy * slide.1)
+    prove back.slide_in_halves().1 == -(o.yx * slide.0 + o.yy * slide.1)
+    prove transform.operation.then(o) == identity
+    slides_add_up(transform, back, Transform { operation: identity }, from, to)
+  }
+}
+
+pub proof fn then_carries_on(
+  first: Transform,
+  next: Transform,
+  from: Point,
+  by_way: Point,
+  to: Point,
+) {
+  require first.carries(from, by_way), next.carries(by_way, to)
+  claim if first.then(next) returns both { both.carries(from, to) }
+
+  if first.then(next) returns both {
+    spec o = next.operation
+    spec slide = first.slide_in_halves()
+    prove first.operation.then(o) == both.operation
+    prove both.slide_in_halves().0 == o.xx * slide.0 + o.xy * slide.1 + next.slide_in_halves().0
+    prove both.slide_in_halves().1 == o.yx * slide.0 + o.yy * slide.1 + next.slide_in_halves().1
+    slides_add_up(first, next, both, from, by_way)
+  }
+}
+
+proof fn slides_add_up(first: Transform, next: Transform, both: Transform, from: Point, to: Point) {
+  spec o = next.operation
+  spec slide = first.slide_in_halves()
+
+  require first.carries(from, to), first.operation.then(o) == both.operation
+  require both.slide_in_halves().0 == o.xx * slide.0 + o.xy * slide.1 + next.slide_in_halves().0
+  require both.slide_in_halves().1 == o.yx * slide.0 + o.yy * slide.1 + next.slide_in_halves().1
+
+  claim both.exact_x(from) == next.exact_x(to) and both.exact_y(from) == next.exact_y(to)
+}
+
 proof fn images_fold_together(pattern: Pattern, operation: Operation, from: Point, to: Point) {
   require pattern.operations.has(operation), operation.image(from) == identity.image(to)
   claim pattern.fold(from) == pattern.fold(to)
