@@ -17,3 +17,15 @@
 5. Each group has the slides, turns and reflections that its name stands for, and a copy is called
    mirrored exactly when it is.
 6. Nothing in fractions of the cell is ever rounded. An answer is exact, or the call fails.
+
+## Other rules
+- A cell is matched with no tolerance: sides of 2 and 2.001 aren't equal.
+- A cell needs finite sides above 0, and an angle strictly between 0 and 180 degrees.
+- Where several symmetries give one copy, the one that's listed is unmirrored if any is, and doesn't
+  depend on the window. `transform_between` prefers an unmirrored one too.
+- Copies come in the order of the pattern's operations, then by row, and then by column.
+- A polygon is filled by the nonzero rule, and includes its outline. A shape with no points is refused.
+- `cell.window` is about a millionth of a cell larger than the viewport, so it may admit a copy that
+  just misses, but never loses one.
+- `then` fails with `:unrelated_transforms` when transforms of different patterns make a shear that an
+  operation can't hold.

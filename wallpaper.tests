@@ -1,0 +1,23 @@
+test "the README's example" {
+  pg = Pattern(:pg, Cell(80.0, 60.0))
+  expect "{pg.fold(Point(7, 9, over: 10))}" == "(3/10, 2/5)"
+
+  stroke = Shape.stroke([Point(1, 1, over: 10), Point(3, 2, over: 10)])
+  lines = pg.copies(stroke, Shape.box(0, 0, 1, 1)).map(listed => {
+    start = listed.transform.apply(stroke.points[0])
+    "{listed.transform} {listed.handedness}, starts at {start}"
+  })
+
+  expect lines
+    == ["(x, y) same, starts at (1/10, 1/10)", "(-x+1, y+1/2) mirrored, starts at (9/10, 3/5)"]
+}
+
+test "steps of a billionth work a hundred million cells out" {
+  p6m = Pattern(:p6m, Cell(1.0, 1.0, degrees: each(60.0, 120.0)))
+  (over, far) = (999_999_999, 99_999_999_900_000_000)
+  motif = Shape.dot(Point(far - 1, -far + 5, over))
+  window = Shape.box(-far + 1, far - over, -far + over, far - 1, over)
+  copies = p6m.copies(motif, window)
+  expect copies.size == 12
+  expect copies.all(listed => motif.moved(listed.transform).meets(window))
+}
