@@ -28,14 +28,12 @@ pub fn Pattern.copies(self, motif: Shape, window: Shape, max_tries: Size? = none
 
   var copies = List<MotifCopy>()
   for index, operation in operations {
-    invariant are_distinct(copies, motif)
     invariant every listed in copies { operations[..index].has(listed.transform.operation) }
 
     more = copies_by(operation, motif, window)
     prove every later in more {
       every earlier in copies { not are_alike(later.transform, earlier.transform, motif) }
     } by {
-      prove not repeats(operation, earlier.transform.operation, motif)
       alike_only_if_repeated(later.transform, earlier.transform, motif)
     }
 
@@ -104,10 +102,8 @@ fn copies_by(operation: Operation, motif: Shape, window: Shape) -> List<MotifCop
   bounds = cells_around(identity, motif).outline()
   for row in slides.first_row..slides.last_row + 1 {
     invariant are_in_order(copies)
-    invariant every listed in copies { listed.transform.row < row }
 
     for column in slides.first_column..slides.last_column + 1 {
-      invariant are_in_order(copies)
       invariant every listed in copies { comes_before(listed.transform, column, row) }
 
       transform = Transform { operation, column, row }

@@ -40,7 +40,6 @@ pub fn Point.new(x: Int, y: Int, over: Int = 1) -> Point fails Problem {
   scale: i128 = if lowest % 2 == 0 { 1 } else { 2 }
   proof divides_in_turn(x, x.gcd(y), common)
   proof divides_in_turn(y, x.gcd(y), common)
-  prove over == lowest * common
   proof quotients_share_no_factor(x, y, over, common)
   proof evened_share_no_factor(x / common, y / common, lowest, scale)
   Point {
@@ -68,8 +67,6 @@ internal fn Point.with_wrapped_numerators(self, x: Int, y: Int) -> Point {
   proved require share_no_factor(x, y, @half)
 
   proof slid_share_no_factor(x, y, @half, -2 * x.floor_div(2 * @half), -2 * y.floor_div(2 * @half))
-  prove x.floor_mod(2 * @half) == x + -2 * x.floor_div(2 * @half) * @half
-  prove y.floor_mod(2 * @half) == y + -2 * y.floor_div(2 * @half) * @half
   Point { x: x.floor_mod(@denominator()), y: y.floor_mod(@denominator()), half: @half }
 }
 

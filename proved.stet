@@ -26,7 +26,8 @@ pub proof fn only_copies_fold_together(pattern: Pattern, from: Point, to: Point)
     product_does_both(a, b.inverse(), product, from)
     prove pattern.operations.has(b.inverse())
     prove pattern.operations.has(product)
-    prove a.image(from) == b.image(to)
+
+    // Going to the representative by a, and back by b's inverse, leads from one point to the other.
     prove product.image(from) == identity.image(to)
   }
 }
@@ -48,7 +49,6 @@ pub proof fn inverse_carries_back(transform: Transform, from: Point, to: Point) 
     prove o == transform.operation.inverse()
     prove back.slide_in_halves().0 == -(o.xx * slide.0 + o.xy * slide.1)
     prove back.slide_in_halves().1 == -(o.yx * slide.0 + o.yy * slide.1)
-    prove transform.operation.then(o) == identity
     slides_add_up(transform, back, Transform { operation: identity }, from, to)
   }
 }
@@ -67,6 +67,8 @@ pub proof fn then_carries_on(
     spec o = next.operation
     spec slide = first.slide_in_halves()
     prove first.operation.then(o) == both.operation
+
+    // The first slide is turned by the next operation, and added to the next slide.
     prove both.slide_in_halves().0 == o.xx * slide.0 + o.xy * slide.1 + next.slide_in_halves().0
     prove both.slide_in_halves().1 == o.yx * slide.0 + o.yy * slide.1 + next.slide_in_halves().1
     slides_add_up(first, next, both, from, by_way)
@@ -124,8 +126,6 @@ proof fn home_is_alike(operation: Operation, point: Point) {
 
 proof fn inverse_undoes(operation: Operation, point: Point) {
   claim operation.inverse().image(operation.image(point)) == identity.image(point)
-
-  prove operation.then(operation.inverse()) == identity
 
   product_does_both(operation, operation.inverse(), identity, point)
 }

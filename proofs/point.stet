@@ -8,7 +8,6 @@ pub proof fn one_place_is_one_point(p: Point, q: Point) {
 
   half_is_least(p, q)
   half_is_least(q, p)
-  prove p.half == q.half
 }
 
 proof fn half_is_least(p: Point, q: Point) {
@@ -18,7 +17,6 @@ proof fn half_is_least(p: Point, q: Point) {
   prove every w: Weights {
     if w.total(p.x, p.y, p.half) == 1 { p.half <= q.half }
   } by {
-    prove q.half * w.total(p.x, p.y, p.half) == p.half * w.total(q.x, q.y, q.half)
     prove q.half == p.half * w.total(q.x, q.y, q.half)
   }
 }
@@ -63,8 +61,6 @@ internal proof fn turned_share_no_factor(
       c: w.c,
     }
 
-    prove undone.total(xx * x + xy * y, yx * x + yy * y, half)
-      == sign * sign * (w.a * x + w.b * y) + w.c * half
     shown_by(undone, xx * x + xy * y, yx * x + yy * y, half)
   }
 }
@@ -102,7 +98,6 @@ proof fn quotients_share_no_factor(x: Int, y: Int, over: Int, common: Int) {
   spec outer = gcd_weights(x.gcd(y), over)
   spec sign = if common > 0 { 1 } else { -1 }
   spec w = Weights { a: sign * outer.a * inner.a, b: sign * outer.a * inner.b, c: sign * outer.b }
-  prove w.total(x, y, over) == common
   prove w.total(x / common, y / common, over / common) * common == common
   shown_by(w, x / common, y / common, over / common)
 }
