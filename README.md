@@ -51,6 +51,7 @@ refusal is a `Problem`, which prints as a message.
 | Call | What it gives |
 |-|-|
 | `pattern.operations` | The group's 1 to 12 operations. Each symmetry is one of them, and then a slide by whole cells. |
+| `pattern.has(transform)` | Whether a transform is one of those symmetries. |
 | `pattern.fold(point)` | The representative: of the point's copies with 0 ≤ x, y < 1, the one with the least y, and then the least x. |
 | `pattern.orbit(point)` | All of the point's copies with 0 ≤ x, y < 1, once each. |
 | `pattern.transform_between(from, to)` | A symmetry that carries one point onto the other, or none. |

@@ -43,3 +43,9 @@ test "p31m has a mirror along the cell's side and p3m1 doesn't, at either angle"
     expect keeping_side == if group == :p31m { 2 } else { 1 }
   }
 }
+
+test "a pattern has its own glide, but not the mirror beside it" {
+  pattern = Pattern(:pg, Cell(2.0, 3.0))
+  expect pattern.has(Transform { operation: Operation { xx: -1, yy: 1, halves_y: 1 }, column: 5 })
+  expect not pattern.has(Transform { operation: Operation { xx: -1, yy: 1 } })
+}

@@ -18,6 +18,7 @@ test "a point that can't be held exactly is refused" {
   expect Point(1, 1, over: 0) fails :zero_denominator
   expect Point(max_number, -max_number + 1, over: max_number) succeeds
   expect Point(max_number + 1, 0, over: 2) fails :out_of_range
+  expect Point(0, max_number + 1, over: 2) fails :out_of_range
   expect Point(1, 0, over: max_number - 1) fails :out_of_range
   expect Point(Int.min_value(), 0) fails :out_of_range
   expect Point(Int.max_value(), 0, over: Int.max_value()) == Point(1, 0)

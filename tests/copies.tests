@@ -110,3 +110,19 @@ test "a window too fine to be moved back to the motif is refused" {
   window = Shape.dot(Point(1, 1, over: max_number))
   expect pattern_of(:p1).copies(Shape.dot(Point(5, 5)), window) fails :out_of_range
 }
+
+test "at the ends of the range, copies are right or are refused" {
+  pattern = pattern_of(each(Group.p4g, :p6m), each(false, true))
+  ends = [-max_number, -1, max_number - 1]
+  for over in [2, max_number] {
+    points = List.filled_by(9, n => Point(ends[n % 3], ends[n / 3], over))
+    for from in points {
+      for to in points {
+        window = Shape.dot(to)
+        copies = pattern.copies(Shape.dot(from), window) catch :out_of_range { continue }
+        expect copies.size == if pattern.fold(from) == pattern.fold(to) { 1 } else { 0 }
+        expect copies.all(listed => listed.transform.apply(from) == to)
+      }
+    }
+  }
+}
