@@ -14,6 +14,12 @@ pub type Cell { pub readonly a: F64, pub readonly b: F64, pub readonly degrees: 
 pub Cell is Equal
 
 pub fn Cell.new(a: F64, b: F64, degrees: F64 = 90.0) -> Cell fails Problem {
+  claim succeeds
+    == (0.0 < a < F64.infinity() and 0.0 < b < F64.infinity() and 0.0 < degrees < 180.0)
+  claim if succeeds {
+    result.a == a and result.b == b and result.degrees == degrees
+  }
+
   has_area = a > 0.0 and b > 0.0 and 0.0 < degrees < 180.0
   if not (has_area and a.is_finite() and b.is_finite()) { fail Problem.impossible_cell }
   Cell { a, b, degrees }

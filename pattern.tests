@@ -14,8 +14,10 @@ fn length(cell: Cell, x: Int, y: Int) -> F64 {
 
 test "a cell is refused exactly when the group would stretch or skew a copy in it" {
   for group in Group.all {
-    for b in [2.0, 2.001, 3.0] {
-      for degrees in [45.0, 60.0, 89.999, 90.0, 119.999, 120.0] {
+    for b in [1.0, 1.999, 2.0, 2.001, 3.0] {
+      for degrees in [
+        45.0, 59.999, 60.0, 60.001, 89.999, 90.0, 90.001, 119.999, 120.0, 120.001, 150.0,
+      ] {
         cell = Cell(2.0, b, degrees)
         pattern = Pattern(group, cell) catch problem {
           expect problem == :unsuitable_cell(group)
@@ -31,9 +33,35 @@ test "a cell is refused exactly when the group would stretch or skew a copy in i
   }
 }
 
+// Returns the float that's next above or below a positive one.
+fn nudged(number: F64, is_up: Bool) -> F64 {
+  F64.from_bits(if is_up { number.bits() + 1 } else { number.bits() - 1 })
+}
+
+test "sides that have to be equal can't differ by the least amount" {
+  (group, degrees) = each((Group.cm, 70.0), (Group.p4, 90.0), (Group.p3, 60.0), (Group.p6, 120.0))
+  side = each(1e-300, 2.0, 1e300)
+  expect Pattern(group, Cell(side, side, degrees)) succeeds
+  expect Pattern(
+    group,
+    Cell(side, nudged(side, each(true, false)), degrees),
+  ) fails :unsuitable_cell(_)
+}
+
+test "an angle can't be off by the least amount" {
+  (group, degrees) = each((Group.pm, 90.0), (Group.p4, 90.0), (Group.p3, 60.0), (Group.p6, 120.0))
+  expect Pattern(group, Cell(2.0, 2.0, nudged(degrees, each(true, false)))) fails :unsuitable_cell(
+    _
+  )
+}
+
 test "a refusal says what the group needs" {
   expect Pattern(:p4g, Cell(2.0, 3.0)) fails :unsuitable_cell(:p4g)
   expect "{Problem.unsuitable_cell(:p4g)}" == "p4g needs a cell with equal sides and a right angle"
+  expect "{Problem.unsuitable_cell(:pg)}" == "pg needs a cell with a right angle"
+  expect "{Problem.unsuitable_cell(:cm)}" == "cm needs a cell with equal sides"
+  expect "{Problem.unsuitable_cell(:p6)}"
+    == "p6 needs a cell with equal sides and an angle of 120 or 60 degrees"
 }
 
 test "p31m has a mirror along the cell's side and p3m1 doesn't, at either angle" {

@@ -1,8 +1,25 @@
 // The laws that compare several calls. This file is only here for its proofs.
 
+import ./cell { Cell }
+import ./group { Group }
 import ./pattern { Pattern }
 import ./point { Point }
 import ./transform { Operation, Transform, identity }
+
+// A cell is accepted exactly when it has the shape in the README's table, with no tolerance.
+pub proof fn cells_are_matched_exactly(group: Group, cell: Cell) {
+  spec has_equal_sides = cell.a == cell.b
+  spec has_right_angle = cell.degrees == 90.0
+
+  claim cell.suits(group.lattice) == match group {
+    :p1 | :p2 => true
+    :pm | :pg | :pmm | :pmg | :pgg => has_right_angle
+    :cm | :cmm => has_equal_sides
+    :p4 | :p4m | :p4g => has_equal_sides and has_right_angle
+    :p3 | :p3m1 | :p31m | :p6 | :p6m =>
+      has_equal_sides and (cell.degrees == 120.0 or cell.degrees == 60.0)
+  }
+}
 
 // If the group carries one point onto another, they have one representative.
 pub proof fn copies_fold_together(pattern: Pattern, transform: Transform, from: Point, to: Point) {
