@@ -26,6 +26,12 @@ pub fn Pattern.transform_between(self, from: Point, to: Point) -> Transform? {
     every operation in @operations { operation.image(from) != identity.image(to) }
   }
 
+  claim if result is some(transform) and transform.handedness() == :mirrored {
+    every operation in @operations {
+      if operation.image(from) == identity.image(to) { operation.handedness() == :mirrored }
+    }
+  }
+
   target = identity.image(to)
   operation = try @operations.first_where(each => each.image(from) == target)
   (column, row) = operation.cell_of(from)

@@ -71,10 +71,19 @@ pub spec fn is_group(operations: [Operation]) -> Bool {
     }
 }
 
+pub spec fn has_mirrored_last(operations: [Operation]) -> Bool {
+  every i in 0..operations.size {
+    every j in 0..i {
+      if operations[i].handedness() == :same { operations[j].handedness() == :same }
+    }
+  }
+}
+
 // Returns all that the generators make. The identity is first, and the mirrored operations are
 // last.
 internal fn generate(generators: [Operation]) -> List<Operation> {
   claim is_group(result)
+  claim has_mirrored_last(result)
 
   var operations: List<Operation> = [identity]
   operations.extend(generators)

@@ -3,7 +3,7 @@
 part copies, fold, proofs/copies
 
 import ./cell { Cell }
-import ./group { Group, generate, is_group }
+import ./group { Group, generate, has_mirrored_last, is_group }
 import ./point { Point }
 import ./problem { Problem }
 import ./shape { Shape }
@@ -17,6 +17,7 @@ pub type Pattern {
 }
   claim @cell.suits(@group.lattice)
   claim is_group(@operations)
+  claim has_mirrored_last(@operations)
 
 pub fn Pattern.new(group: Group, cell: Cell) -> Pattern fails Problem {
   claim succeeds == cell.suits(group.lattice)

@@ -49,11 +49,48 @@ pub proof fn only_copies_fold_together(pattern: Pattern, from: Point, to: Point)
   }
 }
 
+// If an unmirrored symmetry carries one point onto another, transform_between finds such a one.
+pub proof fn unmirrored_is_preferred(
+  pattern: Pattern,
+  transform: Transform,
+  from: Point,
+  to: Point,
+) {
+  require pattern.has(transform), transform.carries(from, to), transform.handedness() == :same
+  claim pattern.transform_between(from, to) is some(found) and found.handedness() == :same
+
+  slides_are_forgotten(transform, from, to)
+}
+
+// A point's orbit is just its copies in the home cell.
+pub proof fn orbit_is_the_copies_at_home(pattern: Pattern, from: Point, to: Point) {
+  claim pattern.orbit(from).has(to)
+    == (to.is_home() and pattern.transform_between(from, to) is not none)
+
+  if pattern.transform_between(from, to) is some(transform) {
+    slides_are_forgotten(transform, from, to)
+  }
+
+  prove if to.is_home() { identity.image(to) == to }
+}
+
 // The representative is one of the point's own copies.
 pub proof fn folds_to_a_copy(pattern: Pattern, point: Point) {
   claim pattern.transform_between(point, pattern.fold(point)) is not none
 
   prove identity.image(pattern.fold(point)) == pattern.fold(point)
+}
+
+// No copy in the home cell is lower than the representative, or level with it and to its left.
+pub proof fn folds_to_the_least(pattern: Pattern, transform: Transform, from: Point, to: Point) {
+  spec least = pattern.fold(from)
+
+  require pattern.has(transform), transform.carries(from, to), to.is_home()
+
+  claim least.half == to.half and (least.y < to.y or (least.y == to.y and least.x <= to.x))
+
+  slides_are_forgotten(transform, from, to)
+  prove identity.image(to) == to
 }
 
 pub proof fn inverse_carries_back(transform: Transform, from: Point, to: Point) {

@@ -20,16 +20,18 @@ test "the edges of the cell are one with the edges opposite" {
 }
 
 // Searches the symmetries that could take a point of the home cell to another.
-fn is_carried(pattern: Pattern, from: Point, to: Point) -> Bool {
+fn carriers(pattern: Pattern, from: Point, to: Point) -> List<Transform> {
+  var found = List<Transform>()
   for operation in pattern.operations {
     for column in -2..=2 {
       for row in -2..=2 {
-        if (Transform { operation, column, row }).apply(from) == to { return true }
+        transform = Transform { operation, column, row }
+        if transform.apply(from) == to { found.push(transform) }
       }
     }
   }
 
-  false
+  found
 }
 
 test "two sixths fold together exactly when a search finds a symmetry between them" {
@@ -37,12 +39,25 @@ test "two sixths fold together exactly when a search finds a symmetry between th
   points = List.filled_by(36, n => Point(n % 6, n / 6, over: 6))
   for from in points {
     for to in points {
-      expected = is_carried(pattern, from, to)
+      found = carriers(pattern, from, to)
+      expected = not found.is_empty()
       expect (pattern.fold(from) == pattern.fold(to)) == expected
       expect (pattern.transform_between(from, to) is not none) == expected
       expect pattern.orbit(from).count(image => image == to) == if expected { 1 } else { 0 }
+      if pattern.transform_between(from, to) is some(transform) {
+        expect found.has(transform)
+        expect (transform.handedness() == :same) == found.any(each => each.handedness() == :same)
+      }
     }
   }
+}
+
+test "a point on a mirror is carried by a slide, and one beside it by the mirror" {
+  pm = pattern_of(:pm)
+  slide = pm.transform_between(Point(5, 2, over: 10), Point(15, 2, over: 10))
+  mirror = pm.transform_between(Point(4, 2, over: 10), Point(16, 2, over: 10))
+  expect slide.map(each => "{each}") == "(x+1, y)"
+  expect mirror.map(each => "{each}") == "(-x+2, y)"
 }
 
 test "a distant copy folds to the same place" (group: Group, near: Near, column: i32, row: i32) {
