@@ -6,7 +6,7 @@ import ./group { Lattice }
 import ./point { Point }
 import ./problem { Problem }
 import ./shape { Shape }
-import ./transform { Operation, Transform }
+import ./transform { Metric, Operation, Transform }
 
 // The lengths of the first and second sides, in any unit, and the angle between them.
 pub type Cell { pub readonly a: F64, pub readonly b: F64, pub readonly degrees: F64 }
@@ -34,4 +34,13 @@ pub fn Cell.suits(self, lattice: Lattice) -> Bool {
     :square => @a == @b and @degrees == 90.0
     :hexagonal => @a == @b and (@degrees == 120.0 or @degrees == 60.0)
   }
+}
+
+// Whether the metric agrees with all that's known exactly of the cell's own, in which aa is a², bb
+// is b², and ab is 2 * a * b * cos(degrees).
+pub spec fn Cell.may_have(self, metric: Metric) -> Bool {
+  (if @a == @b { metric.aa == metric.bb })
+    and (if @degrees == 90.0 { metric.ab == 0 })
+    and (if @a == @b and @degrees == 60.0 { metric.ab == metric.aa })
+    and (if @a == @b and @degrees == 120.0 { metric.ab == -metric.aa })
 }

@@ -1,6 +1,6 @@
 // The seventeen wallpaper groups, and the operations that each one generates.
 
-import ./transform { Operation, identity }
+import ./transform { Metric, Operation, identity, inverse_keeps, product_keeps }
 
 // The kind of cell that a group needs.
 pub type Lattice = oblique | rectangular | rhombic | square | hexagonal
@@ -79,16 +79,27 @@ pub spec fn has_mirrored_last(operations: [Operation]) -> Bool {
   }
 }
 
+pub spec fn all_keep(operations: [Operation], metric: Metric) -> Bool {
+  every operation in operations { operation.keeps(metric) }
+}
+
 // Returns all that the generators make. The identity is first, and the mirrored operations are
 // last.
 internal fn generate(generators: [Operation]) -> List<Operation> {
   claim is_group(result)
   claim has_mirrored_last(result)
+  claim every metric: Metric {
+    if all_keep(generators, metric) { all_keep(result, metric) }
+  }
 
   var operations: List<Operation> = [identity]
   operations.extend(generators)
   while missing_from(operations) is some(operation) {
     invariant operations.has(identity)
+    invariant every metric: Metric {
+      if all_keep(generators, metric) { all_keep(operations, metric) }
+    }
+
     decreases max_operations - operations.size
 
     if operations.size >= max_operations { panic("the generators make a wallpaper group") }
@@ -101,11 +112,28 @@ internal fn generate(generators: [Operation]) -> List<Operation> {
 // Returns an inverse or a product that the list lacks.
 fn missing_from(operations: [Operation]) -> Operation? {
   claim if result is none and operations.has(identity) { is_group(operations) }
+  claim if result is some(missing) {
+    every metric: Metric {
+      if all_keep(operations, metric) { missing.keeps(metric) }
+    }
+  }
 
   for a in operations {
+    prove every metric: Metric {
+      if a.keeps(metric) { a.inverse().keeps(metric) }
+    } by {
+      inverse_keeps(a, metric)
+    }
+
     if not operations.has(a.inverse()) { return a.inverse() }
     for b in operations {
       product = a.then(b) else panic("the generators suit one kind of cell")
+      prove every metric: Metric {
+        if a.keeps(metric) and b.keeps(metric) { product.keeps(metric) }
+      } by {
+        product_keeps(a, b, product, metric)
+      }
+
       if not operations.has(product) { return product }
     }
   }

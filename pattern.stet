@@ -3,11 +3,11 @@
 part copies, fold, proofs/copies
 
 import ./cell { Cell }
-import ./group { Group, generate, has_mirrored_last, is_group }
+import ./group { Group, all_keep, generate, has_mirrored_last, is_group }
 import ./point { Point }
 import ./problem { Problem }
 import ./shape { Shape }
-import ./transform { Handedness, Operation, Transform, identity }
+import ./transform { Handedness, Metric, Operation, Transform, identity }
 
 pub type Pattern {
   pub readonly group: Group,
@@ -18,6 +18,11 @@ pub type Pattern {
   claim @cell.suits(@group.lattice)
   claim is_group(@operations)
   claim has_mirrored_last(@operations)
+
+  // No copy is ever stretched or skewed.
+  claim every metric: Metric {
+    if @cell.may_have(metric) { all_keep(@operations, metric) }
+  }
 
 pub fn Pattern.new(group: Group, cell: Cell) -> Pattern fails Problem {
   claim succeeds == cell.suits(group.lattice)

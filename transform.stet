@@ -1,5 +1,7 @@
 // Exact slides, turns and reflections, in fractions of the cell.
 
+part proofs/transform
+
 import ./point { Point, share_no_factor, slid_share_no_factor, turned_share_no_factor }
 import ./problem { Problem }
 
@@ -27,6 +29,18 @@ fn Operation.determinant(self) -> Int { @xx * @yy - @xy * @yx }
 
 pub fn Operation.handedness(self) -> Handedness {
   if @determinant() == 1 { :same } else { :mirrored }
+}
+
+// A way to measure, by which the square of the length of (x, y) is aa * x² + ab * x * y + bb * y².
+pub spec data Metric { aa: Int, ab: Int, bb: Int }
+
+pub spec fn Metric.square(self, x: Int, y: Int) -> Int { @aa * x * x + @ab * x * y + @bb * y * y }
+
+// Whether the operation keeps the lengths of the cell's sides and diagonal, and so every length.
+pub spec fn Operation.keeps(self, metric: Metric) -> Bool {
+  metric.square(@xx, @yx) == metric.square(1, 0)
+    and metric.square(@xy, @yy) == metric.square(0, 1)
+    and metric.square(@xx + @xy, @yx + @yy) == metric.square(1, 1)
 }
 
 // Returns the numerators of the moved point, over the denominator that it had.

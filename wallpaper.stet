@@ -10,6 +10,8 @@ import ./problem
 import ./shape
 import ./transform
 
+pub type Metric = transform.Metric
+
 pub type Cell = cell.Cell
 pub type Entry = transform.Entry
 pub type Group = group.Group
