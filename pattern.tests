@@ -1,3 +1,5 @@
+import ./tests/samples { pattern_of }
+
 // Whether the operation keeps the lengths of the cell's sides and diagonal, by the law of cosines.
 fn is_rigid(operation: Operation, cell: Cell) -> Bool {
   [(1, 0), (0, 1), (1, 1)].all(((x, y)) => {
@@ -76,4 +78,60 @@ test "a pattern has its own glide, but not the mirror beside it" {
   pattern = Pattern(:pg, Cell(2.0, 3.0))
   expect pattern.has(Transform { operation: Operation { xx: -1, yy: 1, halves_y: 1 }, column: 5 })
   expect not pattern.has(Transform { operation: Operation { xx: -1, yy: 1 } })
+}
+
+// Returns the group's signature in Conway's notation, leaving out its o and x and any second *.
+// That's the order of each kind of center that's on no mirror, then a * if there are mirrors, and
+// then the order of each kind of center that's on one. Twelfths of a cell include every center.
+fn signature(pattern: Pattern) -> Text {
+  var off_mirrors = List<Int>(), on_mirrors = List<Int>(), has_mirrors = false
+  for n in 0..144 {
+    point = Point(n % 12, n / 12, over: 12)
+    if pattern.fold(point) != point { continue }
+
+    fixing = pattern.operations.filter(operation => operation.image(point) == point)
+    order = fixing.count(operation => operation.handedness() == :same)
+    is_on_mirror = order < fixing.size
+    if is_on_mirror { has_mirrors = true }
+    if order > 1 and is_on_mirror { on_mirrors.push(order) }
+    if order > 1 and not is_on_mirror { off_mirrors.push(order) }
+  }
+
+  digits(off_mirrors) + (if has_mirrors { "*" } else { "" }) + digits(on_mirrors)
+}
+
+fn digits(orders: [Int]) -> Text { orders.sorted().reversed().map(order => "{order}").join("") }
+
+table expected_signature(group: Group) -> Str {
+  :p1 or :pg => ""
+  :pm or :cm => "*"
+  :p2        => "2222"
+  :pmm       => "*2222"
+  :pmg       => "22*"
+  :pgg       => "22"
+  :cmm       => "2*22"
+  :p4        => "442"
+  :p4m       => "*442"
+  :p4g       => "4*2"
+  :p3        => "333"
+  :p3m1      => "*333"
+  :p31m      => "3*3"
+  :p6        => "632"
+  :p6m       => "*632"
+}
+
+test "each pattern has the centers and mirrors that its name stands for" {
+  group = each(Group.all)
+  expect signature(pattern_of(group, each(false, true))) == expected_signature(group)
+}
+
+test "a pattern has its group's operations, with the second side reversed at 60 degrees" {
+  group = each(Group.all)
+  operations = generate(group.generators())
+  expect pattern_of(group).operations == operations
+  if group.lattice != :hexagonal { return }
+
+  flip = Operation { xx: 1, yy: -1 }
+  flipped = operations.filter_map(operation => flip.then(operation)?.then(flip))
+  expect Set.of(pattern_of(group, is_acute: true).operations) == Set.of(flipped)
 }
