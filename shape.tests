@@ -15,6 +15,12 @@ test "a bent stroke misses what's in its bend, and a polygon doesn't" {
   expect Shape.polygon(corners).meets(window)
 }
 
+test "a polygon is filled where it winds twice, as a five-pointed star's middle is" {
+  star = Shape.polygon([Point(0, 5), Point(3, -4), Point(-5, 2), Point(5, 2), Point(-3, -4)])
+  expect star.meets(Shape.dot(Point(0, 0)))
+  expect not star.meets(Shape.dot(Point(0, -3)))
+}
+
 test "touching is meeting, and the narrowest gap isn't" {
   over = 499_999_999_999_999_999
   slope = Shape.stroke([Point(-1, over + 1, over), Point(over + 1, -1, over)])

@@ -51,25 +51,35 @@ test "a dot's copies in the home cell are its orbit" {
   }
 }
 
-// The model's figures are in sixths of a cell.
+// The model's figures have this many steps to a cell's side. Every number up to 16 divides it.
+const steps = 720_720
+
 fn moved(figure: Figure, transform: Transform) -> Figure {
   o = transform.operation
   dots = figure.dots.map(dot => Dot {
-    x: o.xx * dot.x + o.xy * dot.y + 3 * o.halves_x + 6 * transform.column,
-    y: o.yx * dot.x + o.yy * dot.y + 3 * o.halves_y + 6 * transform.row,
+    x: o.xx * dot.x + o.xy * dot.y + steps / 2 * o.halves_x + steps * transform.column,
+    y: o.yx * dot.x + o.yy * dot.y + steps / 2 * o.halves_y + steps * transform.row,
   })
 
   Figure { ..figure, dots }
 }
 
-// Tries every symmetry that could bring a figure within 7 sixths of the origin to another.
-fn search(pattern: Pattern, motif: Figure, window: Figure) -> Set<List<Dot>> {
-  var found = Set<List<Dot>>()
+// Tries every symmetry that brings the motif's first dot within `reach` cells of the window's, in
+// the order that NOTES.md gives, and keeps the first that makes each copy.
+fn search(pattern: Pattern, motif: Figure, window: Figure, reach: Int) -> List<Transform> {
+  var found = List<Transform>(), seen = Set<List<Dot>>()
   for operation in pattern.operations {
-    for column in -4..=4 {
-      for row in -4..=4 {
-        figure = moved(motif, Transform { operation, column, row })
-        if figure.meets(window) { found.add(figure.dots) }
+    start = moved(motif, Transform { operation }).dots[0]
+    middle_column = (window.dots[0].x - start.x) / steps
+    middle_row = (window.dots[0].y - start.y) / steps
+    for row in middle_row - reach..=middle_row + reach {
+      for column in middle_column - reach..=middle_column + reach {
+        transform = Transform { operation, column, row }
+        figure = moved(motif, transform)
+        if figure.meets(window) and not seen.has(figure.dots) {
+          seen.add(figure.dots)
+          found.push(transform)
+        }
       }
     }
   }
@@ -77,17 +87,66 @@ fn search(pattern: Pattern, motif: Figure, window: Figure) -> Set<List<Dot>> {
   found
 }
 
+// A figure may span up to 7/3 of a cell. A turn can double the motif's span, so the search has to
+// go seven cells each way.
+fn expect_as_searched(pattern: Pattern, motif: Figure, window: Figure) {
+  copies = pattern.copies(shape_of(motif, steps), shape_of(window, steps))
+  expect copies.map(listed => listed.transform) == search(pattern, motif, window, reach: 7)
+}
+
+fn scaled(figure: Figure, factor: Int) -> Figure {
+  Figure { ..figure, dots: figure.dots.map(dot => Dot { x: dot.x * factor, y: dot.y * factor }) }
+}
+
+// In sixths, figures often touch, and often lie on a mirror or a center.
 test "the copies are just those that a search finds, once each" (seed: u64, is_acute: Bool) {
   var rng = random.new(seed)
   for group in Group.all {
-    pattern = pattern_of(group, is_acute)
-    motif = random_figure(edit rng, 1 + rng.below(7))
-    window = random_figure(edit rng, 7)
-    copies = pattern.copies(shape_of(motif, over: 6), shape_of(window, over: 6))
-    expected = search(pattern, motif, window)
-    expect Set.of(copies.map(each => moved(motif, each.transform).dots)) == expected
-    expect copies.size == expected.size
+    motif = scaled(random_figure(edit rng, 1 + rng.below(7)), steps / 6)
+    window = scaled(random_figure(edit rng, 7), steps / 6)
+    expect_as_searched(pattern_of(group, is_acute), motif, window)
   }
+}
+
+// A figure around a corner of some cell, which may be a billion cells out. Each dot has its own
+// denominator, and some are moved by one step, so that a touch becomes a near miss.
+fn uneven_figure(edit rng: random.Rng) -> Figure {
+  far = [0, 3, 1_000_000_000][rng.below(3)]
+  (column, row) = (rng.below(2 * far + 1) - far, rng.below(2 * far + 1) - far)
+  var dots = List<Dot>()
+  for _ in 0..=rng.below(6) {
+    over = 1 + rng.below(16)
+    nudge = if rng.below(3) == 0 { 1 } else { 0 }
+    dots.push(Dot {
+      x: steps * column + uneven_offset(edit rng, over, nudge),
+      y: steps * row + uneven_offset(edit rng, over, nudge),
+    })
+  }
+
+  Figure { dots, is_filled: rng.below(2) == 0 }
+}
+
+fn uneven_offset(edit rng: random.Rng, over: Int, nudge: Int) -> Int {
+  (rng.below(2 * over + 1) - over) * (steps / over) + rng.below(2 * nudge + 1) - nudge
+}
+
+test "the search agrees far from the origin, with mixed denominators" (seed: u64, is_acute: Bool) {
+  var rng = random.new(seed)
+  for group in Group.all {
+    motif = uneven_figure(edit rng)
+    expect_as_searched(pattern_of(group, is_acute), motif, uneven_figure(edit rng))
+  }
+}
+
+test "a dot gets each copy of a large motif that covers it, and none whose hole it's in" {
+  square = Shape.box(0, 0, 40, 30)
+  dot = Shape.dot(Point(1, 1, over: 3))
+  expect pattern_of(:p1).copies(square, dot).size == 40 * 30
+
+  // The inner square runs the other way, so it's a hole.
+  corners = [(0, 0), (9, 0), (9, 9), (0, 9), (0, 0), (2, 2), (2, 7), (7, 7), (7, 2), (2, 2)]
+  frame = Shape.polygon(corners.map(((x, y)) => Point(x, y)))
+  expect pattern_of(:p4m).copies(frame, dot).size == 8 * (9 * 9 - 5 * 5)
 }
 
 test "a distant window has as many copies as a near one" (group: Group, x: i32, y: i32) {
