@@ -3,10 +3,14 @@
 
 import big
 
+import ./plane { segments_touch, side_is_turn, sign, spot, test_is_right, turn }
 import ./point { Point }
 
 // Whether two segments share a point. Either may have no length.
 internal fn segments_meet(a: Point, b: Point, c: Point, d: Point) -> Bool {
+  claim result == segments_touch(spot(a), spot(b), spot(c), spot(d))
+
+  proof test_is_right(spot(a), spot(b), spot(c), spot(d))
   not (is_below(a, b, c, d) or is_below(c, d, a, b) or is_left(a, b, c, d) or is_left(c, d, a, b))
     and side(a, b, c) * side(a, b, d) <= 0
     and side(c, d, a) * side(c, d, b) <= 0
@@ -39,13 +43,26 @@ internal fn winds_around(corners: [Point], point: Point) -> Bool {
 // Returns 1 if the point is to the left of the line from `from` to `to`, -1 if it's to the right,
 // and 0 if it's on the line.
 fn side(from: Point, to: Point, point: Point) -> Int {
+  claim result == sign(turn(spot(from), spot(to), spot(point)))
+
+  proof side_is_turn(spot(from), spot(to), spot(point))
+
   // Both products are scaled by the same positive denominators.
   compare_products(run(from, to), rise(from, point), rise(from, to), run(from, point))
 }
 
 // The differences in x and in y, times 2 * from.half * to.half.
-fn run(from: Point, to: Point) -> i128 { i128(to.x) * from.half - i128(from.x) * to.half }
-fn rise(from: Point, to: Point) -> i128 { i128(to.y) * from.half - i128(from.y) * to.half }
+fn run(from: Point, to: Point) -> i128 {
+  claim result == spot(from).run(spot(to))
+
+  i128(to.x) * from.half - i128(from.x) * to.half
+}
+
+fn rise(from: Point, to: Point) -> i128 {
+  claim result == spot(from).rise(spot(to))
+
+  i128(to.y) * from.half - i128(from.y) * to.half
+}
 
 // Returns the sign of a * b - c * d.
 fn compare_products(a: i128, b: i128, c: i128, d: i128) -> Int {

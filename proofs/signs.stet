@@ -1,0 +1,87 @@
+// How the signs of `run`, `rise` and `turn` limit each other. The algebra is all here, so that the
+// proofs about segments only have to try cases.
+
+part of plane
+
+pub spec fn sign(n: Int) -> Int {
+  if n > 0 { 1 } else if n < 0 { -1 } else { 0 }
+}
+
+spec fn sign_of_product(a: Int, b: Int) -> Int {
+  if a > 0 { sign(b) } else if a < 0 { -sign(b) } else { 0 }
+}
+
+// Whether numbers with these signs could add up to 0.
+spec fn could_cancel(a: Int, b: Int, c: Int) -> Bool {
+  (a > 0 or b > 0 or c > 0) == (a < 0 or b < 0 or c < 0)
+}
+
+proof fn signs_multiply(a: Int, b: Int) { claim sign(a * b) == sign_of_product(a, b) }
+
+proof fn products_cancel(a: Int, b: Int, c: Int, d: Int, e: Int, f: Int) {
+  require a * b + c * d + e * f == 0
+  claim could_cancel(sign_of_product(a, b), sign_of_product(c, d), sign_of_product(e, f))
+
+  signs_multiply(a, b)
+  signs_multiply(c, d)
+  signs_multiply(e, f)
+}
+
+// A path that comes back to its start goes left if it goes right, and down if it goes up.
+proof fn round_trip(a: Spot, b: Spot, c: Spot) {
+  claim could_cancel(a.run(b), b.run(c), c.run(a)) and could_cancel(a.rise(b), b.rise(c), c.rise(a))
+  claim b.run(a) == -a.run(b) and c.run(b) == -b.run(c) and a.run(c) == -c.run(a)
+  claim b.rise(a) == -a.rise(b) and c.rise(b) == -b.rise(c) and a.rise(c) == -c.rise(a)
+
+  products_cancel(c.half, a.run(b), a.half, b.run(c), b.half, c.run(a))
+  products_cancel(c.half, a.rise(b), a.half, b.rise(c), b.half, c.rise(a))
+}
+
+proof fn turn_is_cross_product(a: Spot, b: Spot, c: Spot) {
+  claim a.half * turn(a, b, c) == a.run(b) * a.rise(c) - a.rise(b) * a.run(c)
+}
+
+pub proof fn side_is_turn(a: Spot, b: Spot, c: Spot) {
+  claim sign(turn(a, b, c)) == sign(a.run(b) * a.rise(c) - a.rise(b) * a.run(c))
+
+  turn_is_cross_product(a, b, c)
+  signs_multiply(a.half, turn(a, b, c))
+}
+
+proof fn corner(a: Spot, b: Spot, c: Spot) {
+  claim could_cancel(
+    -turn(a, b, c),
+    sign_of_product(a.run(b), a.rise(c)),
+    -sign_of_product(a.rise(b), a.run(c)),
+  )
+
+  turn_is_cross_product(a, b, c)
+  products_cancel(a.half, -turn(a, b, c), a.run(b), a.rise(c), a.rise(b), -a.run(c))
+}
+
+proof fn reordered(a: Spot, b: Spot, c: Spot) {
+  claim turn(b, c, a) == turn(a, b, c) and turn(c, a, b) == turn(a, b, c)
+  claim turn(b, a, c) == -turn(a, b, c)
+    and turn(a, c, b) == -turn(a, b, c)
+    and turn(c, b, a) == -turn(a, b, c)
+}
+
+// If (ax, ay) and (bx, by) point opposite ways, no line through the origin has both on one side.
+proof fn opposites_straddle(ax: Int, ay: Int, bx: Int, b_y: Int, m: Int, n: Int) {
+  require ax * b_y == ay * bx, not have_one_sign(ax, bx), not have_one_sign(ay, b_y)
+  claim not have_one_sign(m * ax + n * ay, m * bx + n * b_y)
+
+  products_cancel(m * ax + n * ay, bx, m * bx + n * b_y, -ax, 0, 0)
+  products_cancel(m * ax + n * ay, b_y, m * bx + n * b_y, -ay, 0, 0)
+}
+
+// A turn, measured from another spot on the line.
+proof fn turn_from(a: Spot, b: Spot, on_line: Spot, c: Spot) {
+  require turn(a, b, on_line) == 0
+  claim sign(turn(a, b, c)) == sign(-a.rise(b) * on_line.run(c) + a.run(b) * on_line.rise(c))
+
+  prove on_line.half * turn(a, b, c)
+    == c.half * turn(a, b, on_line) - a.rise(b) * on_line.run(c) + a.run(b) * on_line.rise(c)
+
+  signs_multiply(on_line.half, turn(a, b, c))
+}
