@@ -3,7 +3,7 @@
 
 import big
 
-import ./plane { segments_touch, side_is_turn, sign, spot, test_is_right, turn }
+import ./plane { Region, segments_touch, side_is_turn, sign, spot, test_is_right, turn }
 import ./point { Point }
 
 // Whether two segments share a point. Either may have no length.
@@ -28,8 +28,15 @@ fn is_left(a: Point, b: Point, c: Point, d: Point) -> Bool {
 
 // Whether the polygon winds around the point. For a point on its edge, either answer may come.
 internal fn winds_around(corners: [Point], point: Point) -> Bool {
+  claim if corners.size > 0 {
+    result == Region { corners: corners.map(spot), is_filled: true }.surrounds(spot(point))
+  }
+
   var turns = 0, from = corners.last() else return false
-  for to in corners {
+  spec region = Region { corners: corners.map(spot), is_filled: true }
+  for index, to in corners {
+    invariant spot(from) == region.start(index) and turns == region.crossings(spot(point), index)
+
     starts_above = rise(point, from) > 0
     ends_above = rise(point, to) > 0
     if ends_above and not starts_above and side(from, to, point) > 0 { turns += 1 }

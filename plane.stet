@@ -1,7 +1,7 @@
-// What it means for a place to be on a line. Only claims use this file, and it calls none of the
+// What it means for a place to be in a shape. Only claims use this file, and it calls none of the
 // code that they judge.
 
-part proofs/signs, proofs/segments
+part proofs/signs, proofs/segments, proofs/winding, proofs/overlap
 
 import ./point { Point }
 
@@ -43,4 +43,49 @@ pub spec fn have_one_sign(a: Int, b: Int) -> Bool { (a > 0 and b > 0) or (a < 0 
 pub spec fn segments_touch(a: Spot, b: Spot, c: Spot, d: Spot) -> Bool {
   opaque
   any s: Spot { s.is_between(a, b) and s.is_between(c, d) }
+}
+
+// The spots of a dot, a stroke or a polygon. Each corner is the end of one edge.
+pub spec data Region { corners: [Spot], is_filled: Bool } where corners.size > 0
+
+// Returns the start of the edge that ends at a corner. A stroke's first edge has no length.
+pub spec fn Region.start(self, index: Int) -> Spot {
+  require 0 <= index <= @corners.size
+
+  @corners[if index > 0 { index - 1 } else if @is_filled { @corners.size - 1 } else { 0 }]
+}
+
+pub spec fn Region.has_on_outline(self, s: Spot) -> Bool {
+  any index in 0..@corners.size { s.is_between(@start(index), @corners[index]) }
+}
+
+// SVG's nonzero rule counts the edges that cross a ray from the spot. This ray goes to the right,
+// and an edge counts 1 if it crosses going up, and -1 going down.
+pub spec fn crossing(from: Spot, to: Spot, s: Spot) -> Int {
+  if s.rise(from) <= 0 < s.rise(to) and turn(from, to, s) > 0 { return 1 }
+  if s.rise(to) <= 0 < s.rise(from) and turn(from, to, s) < 0 { return -1 }
+  0
+}
+
+// Returns the total for the first `count` edges.
+pub spec fn Region.crossings(self, s: Spot, count: Int) -> Int {
+  require 0 <= count <= @corners.size
+
+  if count == 0 { return 0 }
+  @crossings(s, count - 1) + crossing(@start(count - 1), @corners[count - 1], s)
+}
+
+pub spec fn Region.surrounds(self, s: Spot) -> Bool {
+  @is_filled and @crossings(s, @corners.size) != 0
+}
+
+pub spec fn Region.covers(self, s: Spot) -> Bool {
+  opaque
+  @has_on_outline(s) or @surrounds(s)
+}
+
+// Whether the two regions share a spot.
+pub spec fn Region.overlaps(self, other: Region) -> Bool {
+  opaque
+  any s: Spot { @covers(s) and other.covers(s) }
 }

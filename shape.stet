@@ -1,6 +1,7 @@
 // Dots, strokes and filled polygons. A motif is a shape, and so is a window.
 
 import ./geometry { segments_meet, winds_around }
+import ./plane { Region, overlap_is_found, spot }
 import ./point { Point }
 import ./problem { Problem }
 import ./transform { Transform }
@@ -10,6 +11,11 @@ pub type Shape { pub readonly points: List<Point>, pub readonly is_filled: Bool 
   where points.size > 0
 
 pub Shape is Equal
+
+// All the places that the shape covers.
+pub spec fn Shape.region(self) -> Region {
+  Region { corners: @points.map(spot), is_filled: @is_filled }
+}
 
 pub fn Shape.dot(point: Point) -> Shape { Shape { points: [point], is_filled: false } }
 
@@ -41,6 +47,10 @@ pub fn Shape.moved(self, transform: Transform) -> Shape fails Problem {
 
 // Whether the two shapes share a point.
 pub fn Shape.meets(self, other: Shape) -> Bool {
+  claim result == @region().overlaps(other.region())
+
+  proof overlap_is_found(@region(), other.region())
+
   // If no edges meet, then each shape is either all inside the other or all outside it.
   if @surrounds(other.points[0]) { return true }
   for index in 0..@points.size {
@@ -54,6 +64,8 @@ pub fn Shape.meets(self, other: Shape) -> Bool {
 fn Shape.surrounds(self, point: Point) -> Bool { @is_filled and winds_around(@points, point) }
 
 fn Shape.has_edge_meeting(self, from: Point, to: Point) -> Bool {
+  claim result == @region().outline_touches(spot(from), spot(to))
+
   @points.size.any_below(index => {
     (start, end) = @edge(index)
     segments_meet(start, end, from, to)
@@ -63,6 +75,7 @@ fn Shape.has_edge_meeting(self, from: Point, to: Point) -> Bool {
 // Returns the edge that ends at a point. A stroke's first has no length, so a dot has an edge too.
 fn Shape.edge(self, index: Int) -> (Point, Point) {
   require 0 <= index < @points.size
+  claim spot(result.0) == @region().start(index) and spot(result.1) == @region().corners[index]
 
   before = if index > 0 { index - 1 } else if @is_filled { @points.size - 1 } else { 0 }
   (@points[before], @points[index])

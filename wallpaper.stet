@@ -5,12 +5,11 @@ pub module
 import ./cell
 import ./group
 import ./pattern
+import ./plane
 import ./point
 import ./problem
 import ./shape
 import ./transform
-
-pub type Metric = transform.Metric
 
 pub type Cell = cell.Cell
 pub type Entry = transform.Entry
@@ -28,3 +27,8 @@ pub type Point = point.Point
 pub type Problem = problem.Problem
 pub type Shape = shape.Shape
 pub type Transform = transform.Transform
+
+// These are only for claims.
+pub type Metric = transform.Metric
+pub type Region = plane.Region
+pub type Spot = plane.Spot

@@ -74,30 +74,13 @@ proof fn in_line_touch(a: Spot, b: Spot, c: Spot, d: Spot) {
   require turn(a, b, c) == 0, turn(a, b, d) == 0, turn(c, d, a) == 0, turn(c, d, b) == 0
   claim segments_touch(a, b, c, d)
 
-  in_line(a, b, c)
-  in_line(a, b, d)
-  in_line(c, d, a)
-  in_line(c, d, b)
+  triangle(a, b, c)
+  triangle(a, b, d)
+  triangle(c, d, a)
+  triangle(c, d, b)
   prove a.is_between(c, d) or b.is_between(c, d) or c.is_between(a, b) or d.is_between(a, b)
   ends_are_between(a, b)
   ends_are_between(c, d)
-}
-
-// Of three spots on a line, one is between the others.
-proof fn in_line(a: Spot, b: Spot, c: Spot) {
-  require turn(a, b, c) == 0
-  claim sign_of_product(a.run(b), a.rise(c)) == sign_of_product(a.rise(b), a.run(c))
-  claim sign_of_product(b.run(c), b.rise(a)) == sign_of_product(b.rise(c), b.run(a))
-  claim sign_of_product(c.run(a), c.rise(b)) == sign_of_product(c.rise(a), c.run(b))
-  claim could_cancel(a.run(b), b.run(c), c.run(a)) and could_cancel(a.rise(b), b.rise(c), c.rise(a))
-  claim b.run(a) == -a.run(b) and c.run(b) == -b.run(c) and a.run(c) == -c.run(a)
-  claim b.rise(a) == -a.rise(b) and c.rise(b) == -b.rise(c) and a.rise(c) == -c.rise(a)
-
-  reordered(a, b, c)
-  round_trip(a, b, c)
-  corner(a, b, c)
-  corner(b, c, a)
-  corner(c, a, b)
 }
 
 proof fn ends_are_between(a: Spot, b: Spot) {

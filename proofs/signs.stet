@@ -28,10 +28,18 @@ proof fn products_cancel(a: Int, b: Int, c: Int, d: Int, e: Int, f: Int) {
 }
 
 // A path that comes back to its start goes left if it goes right, and down if it goes up.
+spec fn comes_back(a: Spot, b: Spot, c: Spot) -> Bool {
+  could_cancel(a.run(b), b.run(c), c.run(a))
+    and could_cancel(a.rise(b), b.rise(c), c.rise(a))
+    and reverses(a, b)
+    and reverses(b, c)
+    and reverses(c, a)
+}
+
+spec fn reverses(a: Spot, b: Spot) -> Bool { b.run(a) == -a.run(b) and b.rise(a) == -a.rise(b) }
+
 proof fn round_trip(a: Spot, b: Spot, c: Spot) {
-  claim could_cancel(a.run(b), b.run(c), c.run(a)) and could_cancel(a.rise(b), b.rise(c), c.rise(a))
-  claim b.run(a) == -a.run(b) and c.run(b) == -b.run(c) and a.run(c) == -c.run(a)
-  claim b.rise(a) == -a.rise(b) and c.rise(b) == -b.rise(c) and a.rise(c) == -c.rise(a)
+  claim comes_back(a, b, c)
 
   products_cancel(c.half, a.run(b), a.half, b.run(c), b.half, c.run(a))
   products_cancel(c.half, a.rise(b), a.half, b.rise(c), b.half, c.rise(a))
@@ -48,22 +56,60 @@ pub proof fn side_is_turn(a: Spot, b: Spot, c: Spot) {
   signs_multiply(a.half, turn(a, b, c))
 }
 
-proof fn corner(a: Spot, b: Spot, c: Spot) {
-  claim could_cancel(
+spec fn turn_fits(a: Spot, b: Spot, c: Spot) -> Bool {
+  could_cancel(
     -turn(a, b, c),
     sign_of_product(a.run(b), a.rise(c)),
     -sign_of_product(a.rise(b), a.run(c)),
   )
+}
+
+proof fn corner(a: Spot, b: Spot, c: Spot) {
+  claim turn_fits(a, b, c)
 
   turn_is_cross_product(a, b, c)
   products_cancel(a.half, -turn(a, b, c), a.run(b), a.rise(c), a.rise(b), -a.run(c))
 }
 
-proof fn reordered(a: Spot, b: Spot, c: Spot) {
-  claim turn(b, c, a) == turn(a, b, c) and turn(c, a, b) == turn(a, b, c)
-  claim turn(b, a, c) == -turn(a, b, c)
-    and turn(a, c, b) == -turn(a, b, c)
-    and turn(c, b, a) == -turn(a, b, c)
+spec fn turns_agree(a: Spot, b: Spot, c: Spot) -> Bool {
+  whole = turn(a, b, c)
+  turn(b, c, a) == whole
+    and turn(c, a, b) == whole
+    and turn(b, a, c) == -whole
+    and turn(a, c, b) == -whole
+    and turn(c, b, a) == -whole
+}
+
+proof fn reordered(a: Spot, b: Spot, c: Spot) { claim turns_agree(a, b, c) }
+
+// All of those facts about three spots.
+proof fn triangle(a: Spot, b: Spot, c: Spot) {
+  claim comes_back(a, b, c) and turns_agree(a, b, c)
+  claim turn_fits(a, b, c) and turn_fits(b, c, a) and turn_fits(c, a, b)
+
+  round_trip(a, b, c)
+  reordered(a, b, c)
+  corner(a, b, c)
+  corner(b, c, a)
+  corner(c, a, b)
+}
+
+// Any three directions from one spot depend on each other.
+proof fn fan(from: Spot, a: Spot, b: Spot, c: Spot) {
+  claim could_cancel(
+    sign_of_product(from.rise(a), turn(from, b, c)),
+    sign_of_product(from.rise(b), turn(from, c, a)),
+    sign_of_product(from.rise(c), turn(from, a, b)),
+  )
+
+  products_cancel(
+    from.rise(a),
+    turn(from, b, c),
+    from.rise(b),
+    turn(from, c, a),
+    from.rise(c),
+    turn(from, a, b),
+  )
 }
 
 // If (ax, ay) and (bx, by) point opposite ways, no line through the origin has both on one side.
