@@ -1,9 +1,10 @@
 // What it means for a place to be in a shape. Only claims use this file, and it calls none of the
 // code that they judge.
 
-part proofs/signs, proofs/segments, proofs/winding, proofs/overlap
+part proofs/signs, proofs/segments, proofs/winding, proofs/overlap, proofs/moving
 
 import ./point { Point }
+import ./transform { Operation, Transform }
 
 // Any place with rational coordinates, which are x / (2 * half) and y / (2 * half). Unlike a
 // Point's, its numbers have no limit and needn't be in lowest terms.
@@ -88,4 +89,25 @@ pub spec fn Region.covers(self, s: Spot) -> Bool {
 pub spec fn Region.overlaps(self, other: Region) -> Bool {
   opaque
   any s: Spot { @covers(s) and other.covers(s) }
+}
+
+// A transform with no limit on its slide.
+pub spec data Motion { operation: Operation, column: Int, row: Int }
+
+pub spec fn motion_of(transform: Transform) -> Motion {
+  Motion { operation: transform.operation, column: transform.column, row: transform.row }
+}
+
+pub spec fn Spot.moved(self, motion: Motion) -> Spot {
+  opaque
+  o = motion.operation
+  Spot {
+    x: o.xx * @x + o.xy * @y + (o.halves_x + 2 * motion.column) * @half,
+    y: o.yx * @x + o.yy * @y + (o.halves_y + 2 * motion.row) * @half,
+    half: @half,
+  }
+}
+
+pub spec fn Region.moved(self, motion: Motion) -> Region {
+  Region { corners: @corners.map(corner => corner.moved(motion)), is_filled: @is_filled }
 }

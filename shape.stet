@@ -1,7 +1,7 @@
 // Dots, strokes and filled polygons. A motif is a shape, and so is a window.
 
 import ./geometry { segments_meet, winds_around }
-import ./plane { Region, overlap_is_found, spot }
+import ./plane { Region, motion_of, overlap_is_found, spot }
 import ./point { Point }
 import ./problem { Problem }
 import ./transform { Transform }
@@ -42,6 +42,8 @@ pub fn Shape.box(x0: Int, y0: Int, x1: Int, y1: Int, over: Int = 1) -> Shape fai
 }
 
 pub fn Shape.moved(self, transform: Transform) -> Shape fails Problem {
+  claim if succeeds { result.region() == @region().moved(motion_of(transform)) }
+
   Shape { points: @points.map(point => transform.apply(point)), is_filled: @is_filled }
 }
 

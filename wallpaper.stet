@@ -30,5 +30,6 @@ pub type Transform = transform.Transform
 
 // These are only for claims.
 pub type Metric = transform.Metric
+pub type Motion = plane.Motion
 pub type Region = plane.Region
 pub type Spot = plane.Spot

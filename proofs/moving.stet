@@ -1,0 +1,127 @@
+// Why moving two regions together doesn't change whether they overlap.
+
+part of plane
+
+pub proof fn overlap_is_kept(a: Region, b: Region, motion: Motion) {
+  require a.overlaps(b)
+  claim a.moved(motion).overlaps(b.moved(motion))
+
+  prove every s: Spot {
+    if a.covers(s) and b.covers(s) { a.moved(motion).overlaps(b.moved(motion)) }
+  } by {
+    cover_is_kept(a, s, motion)
+    cover_is_kept(b, s, motion)
+    shown_to_overlap(a.moved(motion), b.moved(motion), s.moved(motion))
+  }
+}
+
+pub proof fn cover_is_kept(region: Region, s: Spot, motion: Motion) {
+  require region.covers(s)
+  claim region.moved(motion).covers(s.moved(motion))
+
+  spec moved = region.moved(motion)
+  if region.has_on_outline(s) {
+    prove every index in 0..region.corners.size {
+      if s.is_between(region.start(index), region.corners[index]) {
+        moved.has_on_outline(s.moved(motion))
+      }
+    } by {
+      between_is_kept(region.start(index), region.corners[index], s, motion)
+      prove s.moved(motion).is_between(moved.start(index), moved.corners[index])
+    }
+  } else {
+    crossings_are_kept(region, s, motion, region.corners.size)
+  }
+}
+
+// A mirrored motion swaps left turns with right ones, and any other keeps them.
+spec fn Motion.hand(self) -> Int {
+  @operation.xx * @operation.yy - @operation.xy * @operation.yx
+}
+
+pub proof fn turn_is_kept(a: Spot, b: Spot, c: Spot, motion: Motion) {
+  claim turn(a.moved(motion), b.moved(motion), c.moved(motion))
+    == if motion.operation.handedness() == :same { turn(a, b, c) } else { -turn(a, b, c) }
+
+  prove turn(a.moved(motion), b.moved(motion), c.moved(motion)) == motion.hand() * turn(a, b, c)
+}
+
+proof fn direction_is_turned(a: Spot, b: Spot, motion: Motion) {
+  spec o = motion.operation
+
+  claim a.moved(motion).run(b.moved(motion)) == o.xx * a.run(b) + o.xy * a.rise(b)
+  claim a.moved(motion).rise(b.moved(motion)) == o.yx * a.run(b) + o.yy * a.rise(b)
+}
+
+proof fn between_is_kept(a: Spot, b: Spot, s: Spot, motion: Motion) {
+  require s.is_between(a, b)
+  claim s.moved(motion).is_between(a.moved(motion), b.moved(motion))
+
+  turn_is_kept(a, b, s, motion)
+  direction_is_turned(s, a, motion)
+  direction_is_turned(s, b, motion)
+  between_straddles(s, a, b, motion.operation.xx, motion.operation.xy)
+  between_straddles(s, a, b, motion.operation.yx, motion.operation.yy)
+}
+
+// Counting crossings after a motion is like counting them along another ray before it. This is 1
+// for the corners in the wedge from the usual ray round to that one, give or take a constant.
+spec fn wedge(s: Spot, v: Spot, motion: Motion) -> Int {
+  o = motion.operation
+  is_up = s.rise(v) > 0
+  is_past = (s.moved(motion).rise(v.moved(motion)) > 0) == (o.handedness() == :same)
+  other_rise = if o.handedness() == :same { -o.yx } else { o.yx }
+  if other_rise > 0 {
+    return if is_up and not is_past { 1 } else { 0 }
+  }
+
+  if other_rise < 0 {
+    return if is_up or not is_past { 1 } else { 0 }
+  }
+
+  // Both rays are level.
+  is_level = s.rise(v) == 0
+  if o.xx > 0 {
+    return if o.yy < 0 and is_level and s.run(v) > 0 { -1 } else { 0 }
+  }
+
+  if is_up or (o.yy < 0 and is_level and s.run(v) < 0) { 1 } else { 0 }
+}
+
+proof fn crossing_is_kept(a: Spot, b: Spot, s: Spot, motion: Motion) {
+  spec after = crossing(a.moved(motion), b.moved(motion), s.moved(motion))
+
+  require not s.is_between(a, b)
+
+  claim crossing(a, b, s) - (if motion.operation.handedness() == :same { after } else { -after })
+    == wedge(s, b, motion) - wedge(s, a, motion)
+
+  spec o = motion.operation
+  spec rise_a = s.moved(motion).rise(a.moved(motion))
+  spec rise_b = s.moved(motion).rise(b.moved(motion))
+  turn_is_kept(a, b, s, motion)
+  direction_is_turned(s, a, motion)
+  direction_is_turned(s, b, motion)
+  triangle(s, a, b)
+  turn_is_cross_product(s, a, b)
+  signs_multiply(s.half, turn(s, a, b))
+  products_cancel(rise_a, s.rise(b), rise_b, -s.rise(a), -o.yx, s.half * turn(s, a, b))
+  products_cancel(rise_a, s.run(b), rise_b, -s.run(a), o.yy, s.half * turn(s, a, b))
+}
+
+proof fn crossings_are_kept(region: Region, s: Spot, motion: Motion, count: Int) {
+  require 0 <= count <= region.corners.size, not region.has_on_outline(s)
+  decreases count
+
+  spec after = region.moved(motion).crossings(s.moved(motion), count)
+  claim region.crossings(s, count)
+      - (if motion.operation.handedness() == :same { after } else { -after })
+    == wedge(s, region.start(count), motion) - wedge(s, region.start(0), motion)
+
+  if count > 0 {
+    crossings_are_kept(region, s, motion, count - 1)
+    crossing_is_kept(region.start(count - 1), region.corners[count - 1], s, motion)
+    prove region.moved(motion).start(count - 1) == region.start(count - 1).moved(motion)
+    prove region.moved(motion).corners[count - 1] == region.corners[count - 1].moved(motion)
+  }
+}
