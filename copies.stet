@@ -43,6 +43,12 @@ pub fn Pattern.copies(self, motif: Shape, window: Shape, max_tries: Size? = none
   copies
 }
 
+// Whether the moved motif shares a point with the window.
+pub spec fn reaches(motion: Motion, motif: Shape, window: Shape) -> Bool {
+  opaque
+  window.region().overlaps(motif.region().moved(motion))
+}
+
 // Whether no two of the copies put every point of the motif in the same place.
 pub spec fn are_distinct(copies: [MotifCopy], motif: Shape) -> Bool {
   every i in 0..copies.size {
@@ -96,21 +102,39 @@ fn copies_by(operation: Operation, motif: Shape, window: Shape) -> List<MotifCop
   }
 
   claim if succeeds { are_distinct(result, motif) }
+  claim if succeeds {
+    every listed in result { reaches(motion_of(listed.transform), motif, window) }
+  }
+
+  claim if succeeds { has_all_by(result, operation, motif, window) }
 
   var copies = List<MotifCopy>()
   slides = slides_to_try(operation, motif, window)
-  bounds = cells_around(identity, motif).outline()
+  block = cells_around(identity, motif)
+  bounds = block.outline()
+  proof identity_moves_nothing(motif.region())
   for row in slides.first_row..slides.last_row + 1 {
     invariant are_in_order(copies)
+    invariant has_all_before(copies, operation, motif, window, slides.first_column, row)
 
     for column in slides.first_column..slides.last_column + 1 {
       invariant every listed in copies { comes_before(listed.transform, column, row) }
+      invariant has_all_before(copies, operation, motif, window, column, row)
 
       transform = Transform { operation, column, row }
 
       // It's quicker to move the window back, since it usually has far fewer points than the motif.
       // Most of the misses in a slanted window don't even meet the motif's bounds.
-      view = window.moved(transform.inverse())
+      back = transform.inverse()
+      view = window.moved(back)
+      proof overlap_is_seen_from_motif(window.region(), motif.region(), transform, back)
+      prove view.region().overlaps(motif.region()) == reaches(motion_of(transform), motif, window)
+      prove if view.region().overlaps(motif.region()) {
+        view.region().overlaps(bounds.region())
+      } by {
+        outline_is_overlapped(block.cells(), bounds.region(), motif.region(), view.region())
+      }
+
       if view.meets(bounds) and view.meets(motif) {
         copies.push(MotifCopy { transform, handedness: operation.handedness() })
       }
@@ -129,13 +153,30 @@ fn Block.size(self) -> i128 {
 }
 
 fn Block.outline(self) -> Shape fails Problem {
+  claim if succeeds { @cells().has_outline(result.region()) }
+
   Shape.box(@first_column, @first_row, @last_column + 1, @last_row + 1)
 }
 
 // Returns the slides after which the operation's copy and the window may have a cell in common.
 fn slides_to_try(operation: Operation, motif: Shape, window: Shape) -> Block {
+  claim every motion: Motion {
+    if motion.operation == operation and reaches(motion, motif, window) {
+      result.cells().has(motion.column, motion.row)
+    }
+  }
+
   from = cells_around(operation, motif)
   to = cells_around(identity, window)
+  proof identity_moves_nothing(window.region())
+  prove every motion: Motion {
+    if motion.operation == operation and reaches(motion, motif, window) {
+      slides_between(from.cells(), to.cells()).has(motion.column, motion.row)
+    }
+  } by {
+    slide_is_bounded(motif.region(), motion, window.region(), from.cells(), to.cells())
+  }
+
   Block {
     first_column: to.first_column - from.last_column,
     last_column: to.last_column - from.first_column,
@@ -146,6 +187,9 @@ fn slides_to_try(operation: Operation, motif: Shape, window: Shape) -> Block {
 
 // Returns the smallest block that holds the operation's copy of the shape.
 fn cells_around(operation: Operation, shape: Shape) -> Block {
+  spec moved = shape.region().moved(unslid(operation))
+  claim result.cells().holds_corners(moved)
+
   start = operation.cell_of(shape.points[0])
   var block = Block {
     first_column: start.0,
@@ -154,8 +198,12 @@ fn cells_around(operation: Operation, shape: Shape) -> Block {
     last_row: start.1,
   }
 
-  for point in shape.points {
+  for index, point in shape.points {
+    invariant every done in 0..index { block.cells().holds(moved.corners[done]) }
+
     (column, row) = operation.cell_of(point)
+    prove moved.corners[index] == spot(point).moved(unslid(operation))
+    prove column == moved.corners[index].column() and row == moved.corners[index].row()
     block.first_column = min(block.first_column, column)
     block.last_column = max(block.last_column, column)
     block.first_row = min(block.first_row, row)

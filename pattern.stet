@@ -4,6 +4,10 @@ part copies, fold, proofs/copies
 
 import ./cell { Cell }
 import ./group { Group, all_keep, generate, has_mirrored_last, is_group }
+import ./plane {
+  Cells, Motion, Region, motion_of, outline_is_overlapped, overlap_is_seen_from_motif,
+  slide_is_bounded, slides_between, spot, unslid,
+}
 import ./point { Point }
 import ./problem { Problem }
 import ./shape { Shape }

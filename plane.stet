@@ -1,7 +1,7 @@
 // What it means for a place to be in a shape. Only claims use this file, and it calls none of the
 // code that they judge.
 
-part proofs/signs, proofs/segments, proofs/winding, proofs/overlap, proofs/moving
+part proofs/signs, proofs/segments, proofs/winding, proofs/overlap, proofs/moving, proofs/bounds
 
 import ./point { Point }
 import ./transform { Operation, Transform }

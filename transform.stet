@@ -2,7 +2,7 @@
 
 part proofs/transform
 
-import ./point { Point, share_no_factor, slid_share_no_factor, turned_share_no_factor }
+import ./point { Point, max_number, share_no_factor, slid_share_no_factor, turned_share_no_factor }
 import ./problem { Problem }
 
 pub type Entry = Int where -1 <= it <= 1
@@ -137,9 +137,34 @@ pub fn Transform.then(self, next: Transform) -> Transform fails Problem {
 
 // Returns the transform that undoes this one, which takes an edit of a copy back to the motif.
 pub fn Transform.inverse(self) -> Transform fails Problem {
+  claim if succeeds { result.undoes(self) and @undoes(result) }
+  claim if @is_modest() { succeeds }
+
   operation = @operation.inverse()
   (x, y) = operation.turned(@slide_in_halves())
+  proof slide_comes_back(self, operation, x, y)
   with_slide(operation, -x, -y)
+}
+
+// Whether doing `first` and then this transform leaves everything where it was.
+pub spec fn Transform.undoes(self, first: Transform) -> Bool {
+  (a, b) = (first.operation, @operation)
+  (x, y) = (a.halves_x + 2 * first.column, a.halves_y + 2 * first.row)
+  multiply_to_identity(a, b)
+    and b.xx * x + b.xy * y + b.halves_x + 2 * @column == 0
+    and b.yx * x + b.yy * y + b.halves_y + 2 * @row == 0
+}
+
+spec fn multiply_to_identity(a: Operation, b: Operation) -> Bool {
+  b.xx * a.xx + b.xy * a.yx == 1
+    and b.xx * a.xy + b.xy * a.yy == 0
+    and b.yx * a.xx + b.yy * a.yx == 0
+    and b.yx * a.xy + b.yy * a.yy == 1
+}
+
+// Whether it slides by at most 10^18 cells each way.
+pub spec fn Transform.is_modest(self) -> Bool {
+  -max_number <= @column <= max_number and -max_number <= @row <= max_number
 }
 
 // Returns where the origin goes, in half cells.

@@ -31,3 +31,48 @@ proof fn alike_only_if_repeated(a: Transform, b: Transform, motif: Shape) {
     }
   }
 }
+
+spec fn Block.cells(self) -> Cells {
+  Cells {
+    first_column: @first_column,
+    last_column: @last_column,
+    first_row: @first_row,
+    last_row: @last_row,
+  }
+}
+
+spec fn has_slide(copies: [MotifCopy], motion: Motion) -> Bool {
+  any listed in copies { motion_of(listed.transform) == motion }
+}
+
+// Whether each copy by the operation that reaches the window is listed, up to this column and row.
+spec fn has_all_before(
+  copies: [MotifCopy],
+  operation: Operation,
+  motif: Shape,
+  window: Shape,
+  column: Int,
+  row: Int,
+) -> Bool {
+  every motion: Motion {
+    if motion.operation == operation
+        and reaches(motion, motif, window)
+        and (motion.row < row or (motion.row == row and motion.column < column)) {
+      has_slide(copies, motion)
+    }
+  }
+}
+
+spec fn has_all_by(copies: [MotifCopy], operation: Operation, motif: Shape, window: Shape) -> Bool {
+  every motion: Motion {
+    if motion.operation == operation and reaches(motion, motif, window) {
+      has_slide(copies, motion)
+    }
+  }
+}
+
+proof fn identity_moves_nothing(region: Region) {
+  claim region.moved(unslid(identity)) == region
+
+  prove every s in region.corners { s.moved(unslid(identity)) == s }
+}

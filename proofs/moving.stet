@@ -125,3 +125,37 @@ proof fn crossings_are_kept(region: Region, s: Spot, motion: Motion, count: Int)
     prove region.moved(motion).corners[count - 1] == region.corners[count - 1].moved(motion)
   }
 }
+
+// So the window can be moved back, in place of moving the motif.
+pub proof fn overlap_is_seen_from_motif(
+  window: Region,
+  motif: Region,
+  transform: Transform,
+  back: Transform,
+) {
+  require back.undoes(transform), transform.undoes(back)
+  claim window.moved(motion_of(back)).overlaps(motif)
+    == window.overlaps(motif.moved(motion_of(transform)))
+
+  region_comes_back(window, back, transform)
+  region_comes_back(motif, transform, back)
+  if window.moved(motion_of(back)).overlaps(motif) {
+    overlap_is_kept(window.moved(motion_of(back)), motif, motion_of(transform))
+  } else if window.overlaps(motif.moved(motion_of(transform))) {
+    overlap_is_kept(window, motif.moved(motion_of(transform)), motion_of(back))
+  }
+}
+
+proof fn region_comes_back(region: Region, transform: Transform, back: Transform) {
+  require back.undoes(transform)
+  claim region.moved(motion_of(transform)).moved(motion_of(back)) == region
+
+  prove every s in region.corners { s.moved(motion_of(transform)).moved(motion_of(back)) == s } by {
+    spot_comes_back(s, transform, back)
+  }
+}
+
+proof fn spot_comes_back(s: Spot, transform: Transform, back: Transform) {
+  require back.undoes(transform)
+  claim s.moved(motion_of(transform)).moved(motion_of(back)) == s
+}

@@ -43,3 +43,27 @@ proof fn undone_length(o: Operation, metric: Metric, x: Int, y: Int, to_x: Int, 
 
   keeps_every_length(o, metric, x, y)
 }
+
+// The slide back is the first one, turned back and reversed, and `o` has its odd halves.
+proof fn slide_comes_back(first: Transform, o: Operation, x: Int, y: Int) {
+  spec (first_x, first_y) =
+    (first.operation.halves_x + 2 * first.column, first.operation.halves_y + 2 * first.row)
+
+  require o == first.operation.inverse()
+  require x == o.xx * first_x + o.xy * first_y, y == o.yx * first_x + o.yy * first_y
+
+  claim every back: Transform {
+    if back.operation == o and back.column == (-x).floor_div(2) and back.row == (-y).floor_div(2) {
+      back.undoes(first) and first.undoes(back)
+    }
+  }
+
+  spec a = first.operation
+  prove multiply_to_identity(a, o) and multiply_to_identity(o, a)
+  prove o.halves_x == (-o.xx * a.halves_x - o.xy * a.halves_y).floor_mod(2)
+  prove o.halves_y == (-o.yx * a.halves_x - o.yy * a.halves_y).floor_mod(2)
+  prove o.halves_x + 2 * (-x).floor_div(2) == -x
+  prove o.halves_y + 2 * (-y).floor_div(2) == -y
+  prove a.xx * x + a.xy * y == first_x
+  prove a.yx * x + a.yy * y == first_y
+}
