@@ -20,6 +20,19 @@ pub fn Pattern.copies(self, motif: Shape, window: Shape, max_tries: Size? = none
 
   claim if succeeds { are_distinct(result, motif) }
 
+  // Every copy that reaches the window is listed, and no other.
+  claim if succeeds {
+    every listed in result { reaches(motion_of(listed.transform), motif, window) }
+  }
+
+  claim if succeeds {
+    every motion: Motion {
+      if @operations.has(motion.operation) and reaches(motion, motif, window) {
+        lists(result, motion, motif)
+      }
+    }
+  }
+
   operations = @distinct_operations(motif)
   if max_tries is some(limit)
       and operations.sum(each => slides_to_try(each, motif, window).size()) > limit {
@@ -29,6 +42,7 @@ pub fn Pattern.copies(self, motif: Shape, window: Shape, max_tries: Size? = none
   var copies = List<MotifCopy>()
   for index, operation in operations {
     invariant every listed in copies { operations[..index].has(listed.transform.operation) }
+    invariant every done in operations[..index] { has_all_by(copies, done, motif, window) }
 
     more = copies_by(operation, motif, window)
     prove every later in more {
@@ -40,6 +54,16 @@ pub fn Pattern.copies(self, motif: Shape, window: Shape, max_tries: Size? = none
     copies.append(more)
   }
 
+  prove every motion: Motion {
+    if @operations.has(motion.operation) and reaches(motion, motif, window) {
+      lists(copies, motion, motif)
+    }
+  } by {
+    if operations.first_where(each => stands_for(each, motion.operation, motif)) is some(kept) {
+      repeated_copy_is_listed(copies, kept, motion, motif, window)
+    }
+  }
+
   copies
 }
 
@@ -47,6 +71,15 @@ pub fn Pattern.copies(self, motif: Shape, window: Shape, max_tries: Size? = none
 pub spec fn reaches(motion: Motion, motif: Shape, window: Shape) -> Bool {
   opaque
   window.region().overlaps(motif.region().moved(motion))
+}
+
+// Whether one of the copies puts each of the motif's points where the motion does, and is
+// unmirrored if the motion is.
+pub spec fn lists(copies: [MotifCopy], motion: Motion, motif: Shape) -> Bool {
+  any listed in copies {
+    motif.region().moved(motion_of(listed.transform)) == motif.region().moved(motion)
+      and if motion.operation.handedness() == :same { listed.transform.handedness() == :same }
+  }
 }
 
 // Whether no two of the copies put every point of the motif in the same place.
@@ -71,8 +104,18 @@ fn Pattern.distinct_operations(self, motif: Shape) -> List<Operation> {
     every j in 0..i { not repeats(result[i], result[j], motif) }
   }
 
+  claim every operation in @operations {
+    any kept in result { stands_for(kept, operation, motif) }
+  }
+
   var distinct = List<Operation>()
-  for operation in @operations {
+  for index, operation in @operations {
+    invariant every kept in distinct { @operations[..index].has(kept) }
+    invariant every done in @operations[..index] {
+      any kept in distinct { stands_for(kept, done, motif) }
+    }
+
+    proof repeats_itself(operation, motif)
     if not distinct.any(earlier => repeats(operation, earlier, motif)) { distinct.push(operation) }
   }
 

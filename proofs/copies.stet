@@ -76,3 +76,48 @@ proof fn identity_moves_nothing(region: Region) {
 
   prove every s in region.corners { s.moved(unslid(identity)) == s }
 }
+
+// Whether all that the operation makes is also made by `kept`, which is unmirrored if it is.
+spec fn stands_for(kept: Operation, operation: Operation, motif: Shape) -> Bool {
+  repeats(operation, kept, motif)
+    and if operation.handedness() == :same { kept.handedness() == :same }
+}
+
+proof fn repeats_itself(operation: Operation, motif: Shape) {
+  claim repeats(operation, operation, motif)
+}
+
+proof fn repeated_copy_is_listed(
+  copies: [MotifCopy],
+  kept: Operation,
+  motion: Motion,
+  motif: Shape,
+  window: Shape,
+) {
+  require stands_for(kept, motion.operation, motif), has_all_by(copies, kept, motif, window)
+  require reaches(motion, motif, window)
+  claim lists(copies, motion, motif)
+
+  if cells_between(motion.operation, kept, motif.points[0]) is some(slide) {
+    spec same = Motion {
+      operation: kept,
+      column: motion.column + slide.0,
+      row: motion.row + slide.1,
+    }
+
+    prove every point in motif.points { spot(point).moved(same) == spot(point).moved(motion) } by {
+      lands_alike(point, motion, same)
+    }
+
+    prove motif.region().moved(same) == motif.region().moved(motion)
+    prove reaches(same, motif, window)
+    prove has_slide(copies, same)
+  }
+}
+
+proof fn lands_alike(point: Point, a: Motion, b: Motion) {
+  require cells_between(a.operation, b.operation, point) is some(slide)
+    and b.column == a.column + slide.0
+    and b.row == a.row + slide.1
+  claim spot(point).moved(a) == spot(point).moved(b)
+}
