@@ -33,6 +33,9 @@ pub fn Pattern.copies(self, motif: Shape, window: Shape, max_tries: Size? = none
     }
   }
 
+  // At ordinary sizes, only `max_tries` can make it fail.
+  claim if max_tries is none and is_ordinary(motif) and is_ordinary(window) { succeeds }
+
   operations = @distinct_operations(motif)
   if max_tries is some(limit)
       and operations.sum(each => slides_to_try(each, motif, window).size()) > limit {
@@ -65,6 +68,19 @@ pub fn Pattern.copies(self, motif: Shape, window: Shape, max_tries: Size? = none
   }
 
   copies
+}
+
+const ordinary_reach = 100_000_000
+
+// Whether each point has a denominator of at most a billion, and is within a hundred million cells
+// of the origin each way.
+pub spec fn is_ordinary(shape: Shape) -> Bool {
+  every point in shape.points { is_ordinary_point(point) }
+}
+
+spec fn is_ordinary_point(point: Point) -> Bool {
+  limit = ordinary_reach * point.denominator()
+  point.denominator() <= 1_000_000_000 and -limit <= point.x <= limit and -limit <= point.y <= limit
 }
 
 // Whether the moved motif shares a point with the window.
@@ -150,12 +166,17 @@ fn copies_by(operation: Operation, motif: Shape, window: Shape) -> List<MotifCop
   }
 
   claim if succeeds { has_all_by(result, operation, motif, window) }
+  claim if is_ordinary(motif) and is_ordinary(window) { succeeds }
 
   var copies = List<MotifCopy>()
   slides = slides_to_try(operation, motif, window)
   block = cells_around(identity, motif)
-  bounds = block.outline()
   proof identity_moves_nothing(motif.region())
+  prove if is_ordinary(motif) { block.is_inside(cells_within(ordinary_reach)) } by {
+    stays_near(motif, operation)
+  }
+
+  bounds = block.outline()
   for row in slides.first_row..slides.last_row + 1 {
     invariant are_in_order(copies)
     invariant has_all_before(copies, operation, motif, window, slides.first_column, row)
@@ -169,6 +190,12 @@ fn copies_by(operation: Operation, motif: Shape, window: Shape) -> List<MotifCop
       // It's quicker to move the window back, since it usually has far fewer points than the motif.
       // Most of the misses in a slanted window don't even meet the motif's bounds.
       back = transform.inverse()
+      prove if is_ordinary(motif) and is_ordinary(window) {
+        every point in window.points { back.keeps_in_range(point) }
+      } by {
+        view_fits(window, transform, back)
+      }
+
       view = window.moved(back)
       proof overlap_is_seen_from_motif(window.region(), motif.region(), transform, back)
       prove view.region().overlaps(motif.region()) == reaches(motion_of(transform), motif, window)
@@ -197,6 +224,7 @@ fn Block.size(self) -> i128 {
 
 fn Block.outline(self) -> Shape fails Problem {
   claim if succeeds { @cells().has_outline(result.region()) }
+  claim if @is_inside(cells_within(ordinary_reach)) { succeeds }
 
   Shape.box(@first_column, @first_row, @last_column + 1, @last_row + 1)
 }
@@ -209,9 +237,21 @@ fn slides_to_try(operation: Operation, motif: Shape, window: Shape) -> Block {
     }
   }
 
+  claim if is_ordinary(motif) and is_ordinary(window) {
+    result.is_inside(cells_within(3 * ordinary_reach))
+  }
+
   from = cells_around(operation, motif)
   to = cells_around(identity, window)
   proof identity_moves_nothing(window.region())
+  prove if is_ordinary(motif) { from.is_inside(cells_within(2 * ordinary_reach)) } by {
+    stays_near(motif, operation)
+  }
+
+  prove if is_ordinary(window) { to.is_inside(cells_within(ordinary_reach)) } by {
+    stays_near(window, operation)
+  }
+
   prove every motion: Motion {
     if motion.operation == operation and reaches(motion, motif, window) {
       slides_between(from.cells(), to.cells()).has(motion.column, motion.row)
@@ -232,8 +272,13 @@ fn slides_to_try(operation: Operation, motif: Shape, window: Shape) -> Block {
 fn cells_around(operation: Operation, shape: Shape) -> Block {
   spec moved = shape.region().moved(unslid(operation))
   claim result.cells().holds_corners(moved)
+  claim every cells: Cells {
+    if cells.holds_corners(moved) { result.is_inside(cells) }
+  }
 
   start = operation.cell_of(shape.points[0])
+  prove moved.corners[0] == spot(shape.points[0]).moved(unslid(operation))
+  prove start.0 == moved.corners[0].column() and start.1 == moved.corners[0].row()
   var block = Block {
     first_column: start.0,
     last_column: start.0,
@@ -243,6 +288,9 @@ fn cells_around(operation: Operation, shape: Shape) -> Block {
 
   for index, point in shape.points {
     invariant every done in 0..index { block.cells().holds(moved.corners[done]) }
+    invariant every cells: Cells {
+      if cells.holds_corners(moved) { block.is_inside(cells) }
+    }
 
     (column, row) = operation.cell_of(point)
     prove moved.corners[index] == spot(point).moved(unslid(operation))

@@ -21,12 +21,24 @@ pub fn Shape.dot(point: Point) -> Shape { Shape { points: [point], is_filled: fa
 
 // Returns the straight lines from each point to the next.
 pub fn Shape.stroke(points: [Point]) -> Shape fails Problem {
+  claim if points.is_empty() {
+    fails :empty_shape
+  } else {
+    succeeds and result.points == points and not result.is_filled
+  }
+
   if points.is_empty() { fail Problem.empty_shape }
   Shape { points: copy points, is_filled: false }
 }
 
 // Returns a closed outline and all that it winds around, as SVG's nonzero rule fills it.
 pub fn Shape.polygon(corners: [Point]) -> Shape fails Problem {
+  claim if corners.is_empty() {
+    fails :empty_shape
+  } else {
+    succeeds and result.points == corners and result.is_filled
+  }
+
   if corners.is_empty() { fail Problem.empty_shape }
   Shape { points: copy corners, is_filled: true }
 }
@@ -42,6 +54,7 @@ pub fn Shape.box(x0: Int, y0: Int, x1: Int, y1: Int, over: Int = 1) -> Shape fai
 }
 
 pub fn Shape.moved(self, transform: Transform) -> Shape fails Problem {
+  claim succeeds == every point in @points { transform.keeps_in_range(point) }
   claim if succeeds { result.region() == @region().moved(motion_of(transform)) }
 
   Shape { points: @points.map(point => transform.apply(point)), is_filled: @is_filled }

@@ -113,7 +113,12 @@ pub spec fn Transform.exact_y(self, point: Point) -> Int {
   o.yx * point.x + o.yy * point.y + (o.halves_y + 2 * @row) * point.half
 }
 
+pub spec fn Transform.keeps_in_range(self, point: Point) -> Bool {
+  -max_number <= @exact_x(point) <= max_number and -max_number <= @exact_y(point) <= max_number
+}
+
 pub fn Transform.apply(self, point: Point) -> Point fails Problem {
+  claim succeeds == @keeps_in_range(point)
   claim if succeeds { @carries(point, result) }
   claim if fails {
     every to: Point { not @carries(point, to) }
@@ -129,6 +134,12 @@ pub fn Transform.handedness(self) -> Handedness { @operation.handedness() }
 
 // Returns the transform that does this one and then `next`. Both should come from one pattern.
 pub fn Transform.then(self, next: Transform) -> Transform fails Problem {
+  claim if @operation.then(next.operation) is none {
+    fails :unrelated_transforms
+  } else if @is_modest() and next.is_modest() {
+    succeeds
+  }
+
   operation = @operation.then(next.operation) else fail Problem.unrelated_transforms
   (x, y) = next.operation.turned(@slide_in_halves())
   (next_x, next_y) = next.slide_in_halves()
