@@ -8,6 +8,8 @@ test "a shape needs a point" {
   expect Shape.polygon([]) fails :empty_shape
 }
 
+expect Shape.dot(Point(1, 2)) == Shape.stroke([Point(1, 2)])
+
 test "a bent stroke misses what's in its bend, and a polygon doesn't" {
   corners = [Point(0, 4), Point(0, 0), Point(4, 0)]
   window = Shape.box(2, 2, 3, 3, over: 2)

@@ -165,6 +165,13 @@ test "a window that needs too many tries is refused at once" {
   expect pattern_of(:p6m).copies(everything, everything, max_tries: 99) fails :too_many_tries(99)
 }
 
+test "the tries are the columns times the rows, for each operation that makes new copies" {
+  on_mirror = Shape.dot(Point(5, 2, over: 10))
+  wide = Shape.box(0, 0, 4, 1)
+  expect pattern_of(:pm).copies(on_mirror, wide, max_tries: 10).size == 4
+  expect pattern_of(:pm).copies(on_mirror, wide, max_tries: 9) fails :too_many_tries(9)
+}
+
 test "a window too fine to be moved back to the motif is refused" {
   window = Shape.dot(Point(1, 1, over: max_number))
   expect pattern_of(:p1).copies(Shape.dot(Point(5, 5)), window) fails :out_of_range

@@ -40,7 +40,11 @@ test "a place that has no point is refused" {
   cell = Cell(1.0, 1.0)
   bad = each(F64.infinity(), 0.0 / 0.0)
   expect cell.snap(at(0.0, bad), over: 12) fails :not_finite
+  expect cell.snap(at(bad, 0.0), over: 12) fails :not_finite
   expect cell.window(at(0.0, 0.0), at(bad, 1.0)) fails :not_finite
+  expect cell.window(at(0.0, 0.0), at(1.0, bad)) fails :not_finite
+  expect cell.window(at(bad, 0.0), at(1.0, 1.0)) fails :not_finite
+  expect cell.window(at(0.0, bad), at(1.0, 1.0)) fails :not_finite
   expect cell.snap(at(1e300, 0.0), over: 12) fails :out_of_range
   expect cell.snap(at(1.0, 0.0), over: 0) fails :zero_denominator
 }
@@ -65,13 +69,37 @@ test "a matrix is rigid, and does what its transform does" (group: Group, near: 
   }
 }
 
-test "a window keeps a point on its corner" (group: Group, near: Near, column: Int, row: i32) {
-  cell = plainest_cell(group)
+fn expect_kept_on_corners(cell: Cell, near: Near, column: Int, row: Int) {
   slide = Transform { operation: Operation { xx: 1, yy: 1 }, column: column % 100_000_000_000, row }
   point = slide.apply(near.point())
   place = cell.to_page(point)
   for (width, height) in [(0.0, 0.0), (99.0, 70.0), (-99.0, 70.0), (99.0, -70.0), (-99.0, -70.0)] {
     expect cell.window(place, at(place.x + width, place.y + height)).meets(Shape.dot(point))
+  }
+}
+
+test "a window keeps a point on its corner" (group: Group, near: Near, column: Int, row: i32) {
+  expect_kept_on_corners(plainest_cell(group), near, column, row)
+}
+
+test "so does one in a long, tall or nearly flat cell" (near: Near, column: Int, row: Int) {
+  for (a, b) in [(1.0, 1.0), (1000.0, 1.0), (1.0, 1000.0)] {
+    for degrees in [0.01, 45.0, 90.0, 179.99] {
+      expect_kept_on_corners(Cell(a, b, degrees), near, 0, 0)
+      expect_kept_on_corners(Cell(a, b, degrees), near, column % 100_000_000, row % 100_000_000)
+    }
+  }
+}
+
+test "a window is at most two millionths of the cell's sides too large, on each side" (
+  group: Group,
+) {
+  cell = plainest_cell(group)
+  slack = 2e-6 * (cell.a + cell.b)
+  window = cell.window(at(-7.3, 11.1), at(92.9, 60.7))
+  for place in window.points.map(corner => cell.to_page(corner)) {
+    expect -7.3 - slack < place.x < -7.3 or 92.9 < place.x < 92.9 + slack
+    expect 11.1 - slack < place.y < 11.1 or 60.7 < place.y < 60.7 + slack
   }
 }
 
