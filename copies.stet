@@ -179,10 +179,8 @@ fn copies_by(operation: Operation, motif: Shape, window: Shape) -> List<MotifCop
   bounds = block.outline()
   for row in slides.first_row..slides.last_row + 1 {
     invariant are_in_order(copies)
-    invariant has_all_before(copies, operation, motif, window, slides.first_column, row)
 
     for column in slides.first_column..slides.last_column + 1 {
-      invariant every listed in copies { comes_before(listed.transform, column, row) }
       invariant has_all_before(copies, operation, motif, window, column, row)
 
       transform = Transform { operation, column, row }
@@ -288,9 +286,6 @@ fn cells_around(operation: Operation, shape: Shape) -> Block {
 
   for index, point in shape.points {
     invariant every done in 0..index { block.cells().holds(moved.corners[done]) }
-    invariant every cells: Cells {
-      if cells.holds_corners(moved) { block.is_inside(cells) }
-    }
 
     (column, row) = operation.cell_of(point)
     prove moved.corners[index] == spot(point).moved(unslid(operation))

@@ -67,10 +67,6 @@ pub proof fn orbit_is_the_copies_at_home(pattern: Pattern, from: Point, to: Poin
   claim pattern.orbit(from).has(to)
     == (to.is_home() and pattern.transform_between(from, to) is not none)
 
-  if pattern.transform_between(from, to) is some(transform) {
-    slides_are_forgotten(transform, from, to)
-  }
-
   prove if to.is_home() { identity.image(to) == to }
 }
 

@@ -52,12 +52,7 @@ proof fn floors_are_in_order(a: Int, a_half: Int, b: Int, b_half: Int) {
   claim if a.floor_div(2 * a_half) < b.floor_div(2 * b_half) { a * b_half < b * a_half }
 
   spec line = b.floor_div(2 * b_half)
-  if a.floor_div(2 * a_half) < line {
-    prove a < line * 2 * a_half
-    prove line * 2 * b_half <= b
-    mul_monotonic(a + 1, line * 2 * a_half, b_half)
-    mul_monotonic(line * 2 * b_half, b, a_half)
-  }
+  if a.floor_div(2 * a_half) < line { mul_monotonic(a + 1, line * 2 * a_half, b_half) }
 }
 
 spec fn Region.is_right_of(self, s: Spot) -> Bool {
@@ -121,7 +116,6 @@ pub proof fn outline_is_overlapped(cells: Cells, outline: Region, region: Region
   } by {
     cover_is_held(cells, region, s)
     outline_covers(cells, outline, s)
-    shown_to_overlap(other, outline, s)
   }
 }
 
@@ -132,27 +126,20 @@ proof fn outline_covers(cells: Cells, outline: Region, s: Spot) {
 
   spec (a, b, c, d) =
     (outline.corners[0], outline.corners[1], outline.corners[2], outline.corners[3])
+
+  // The spot is left of b and c, and below c and d.
   seen_from(s, a, cells.first_column, cells.first_row)
   seen_from(s, b, cells.last_column + 1, cells.first_row)
   seen_from(s, c, cells.last_column + 1, cells.last_row + 1)
   seen_from(s, d, cells.first_column, cells.last_row + 1)
   triangle(s, d, a)
   crossing_aside(b, c, s)
-  prove outline.crossings(s, 1) == 0
-  prove outline.crossings(s, 2) == 0
   prove outline.crossings(s, 3) == 1
-  prove outline.crossings(s, 4) == 1
 }
 
 proof fn seen_from(s: Spot, corner: Spot, x: Int, y: Int) {
   require corner.is_at(x, y)
   claim (s.run(corner) > 0) == (s.column() < x) and (s.rise(corner) > 0) == (s.row() < y)
-
-  prove s.run(corner) == corner.half * (2 * x * s.half - s.x)
-  prove s.rise(corner) == corner.half * (2 * y * s.half - s.y)
-
-  signs_multiply(corner.half, 2 * x * s.half - s.x)
-  signs_multiply(corner.half, 2 * y * s.half - s.y)
 }
 
 // Returns the slides after which the cells `from` have one in common with the cells `to`.
@@ -187,12 +174,12 @@ pub proof fn slide_is_bounded(
 
   prove every index in 0..motif.corners.size { slid.holds(motif.moved(motion).corners[index]) } by {
     slide_moves_cell(motif.corners[index], motion)
-    prove from.holds(motif.moved(unslid(motion.operation)).corners[index])
   }
 
   prove every s: Spot {
     if window.covers(s) and motif.moved(motion).covers(s) { slid.holds(s) and to.holds(s) }
   } by {
+    // The shared spot's cell is in both blocks.
     cover_is_held(slid, motif.moved(motion), s)
     cover_is_held(to, window, s)
   }

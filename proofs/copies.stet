@@ -71,11 +71,7 @@ spec fn has_all_by(copies: [MotifCopy], operation: Operation, motif: Shape, wind
   }
 }
 
-proof fn identity_moves_nothing(region: Region) {
-  claim region.moved(unslid(identity)) == region
-
-  prove every s in region.corners { s.moved(unslid(identity)) == s }
-}
+proof fn identity_moves_nothing(region: Region) { claim region.moved(unslid(identity)) == region }
 
 // Whether all that the operation makes is also made by `kept`, which is unmirrored if it is.
 spec fn stands_for(kept: Operation, operation: Operation, motif: Shape) -> Bool {
@@ -111,7 +107,6 @@ proof fn repeated_copy_is_listed(
 
     prove motif.region().moved(same) == motif.region().moved(motion)
     prove reaches(same, motif, window)
-    prove has_slide(copies, same)
   }
 }
 

@@ -9,9 +9,9 @@ pub proof fn overlap_is_kept(a: Region, b: Region, motion: Motion) {
   prove every s: Spot {
     if a.covers(s) and b.covers(s) { a.moved(motion).overlaps(b.moved(motion)) }
   } by {
+    // The shared spot moves along with both.
     cover_is_kept(a, s, motion)
     cover_is_kept(b, s, motion)
-    shown_to_overlap(a.moved(motion), b.moved(motion), s.moved(motion))
   }
 }
 
@@ -27,23 +27,16 @@ pub proof fn cover_is_kept(region: Region, s: Spot, motion: Motion) {
       }
     } by {
       between_is_kept(region.start(index), region.corners[index], s, motion)
-      prove s.moved(motion).is_between(moved.start(index), moved.corners[index])
     }
   } else {
     crossings_are_kept(region, s, motion, region.corners.size)
   }
 }
 
-// A mirrored motion swaps left turns with right ones, and any other keeps them.
-spec fn Motion.hand(self) -> Int {
-  @operation.xx * @operation.yy - @operation.xy * @operation.yx
-}
-
+// An operation is called mirrored exactly when it swaps left turns with right ones.
 pub proof fn turn_is_kept(a: Spot, b: Spot, c: Spot, motion: Motion) {
   claim turn(a.moved(motion), b.moved(motion), c.moved(motion))
     == if motion.operation.handedness() == :same { turn(a, b, c) } else { -turn(a, b, c) }
-
-  prove turn(a.moved(motion), b.moved(motion), c.moved(motion)) == motion.hand() * turn(a, b, c)
 }
 
 proof fn direction_is_turned(a: Spot, b: Spot, motion: Motion) {
@@ -121,7 +114,6 @@ proof fn crossings_are_kept(region: Region, s: Spot, motion: Motion, count: Int)
   if count > 0 {
     crossings_are_kept(region, s, motion, count - 1)
     crossing_is_kept(region.start(count - 1), region.corners[count - 1], s, motion)
-    prove region.moved(motion).start(count - 1) == region.start(count - 1).moved(motion)
     prove region.moved(motion).corners[count - 1] == region.corners[count - 1].moved(motion)
   }
 }
@@ -137,6 +129,7 @@ pub proof fn overlap_is_seen_from_motif(
   claim window.moved(motion_of(back)).overlaps(motif)
     == window.overlaps(motif.moved(motion_of(transform)))
 
+  // Moving both forward brings the window home, and moving both back brings the motif home.
   region_comes_back(window, back, transform)
   region_comes_back(motif, transform, back)
   if window.moved(motion_of(back)).overlaps(motif) {

@@ -7,59 +7,18 @@ pub proof fn overlap_is_found(a: Region, b: Region) {
   claim a.overlaps(b)
     == (outlines_touch(a, b) or a.surrounds(b.corners[0]) or b.surrounds(a.corners[0]))
 
-  if outlines_touch(a, b) {
-    touching_overlap(a, b)
-  } else {
-    touching_is_mutual(a, b)
-    corner_is_covered(a, 0)
-    corner_is_covered(b, 0)
-    if a.surrounds(b.corners[0]) {
-      shown_to_overlap(a, b, b.corners[0])
-    } else if b.surrounds(a.corners[0]) {
-      shown_to_overlap(a, b, a.corners[0])
-    } else {
-      prove every s: Spot { not (a.covers(s) and b.covers(s)) } by {
-        outsiders_share_nothing(a, b, s)
-      }
+  corner_is_covered(a, 0)
+  corner_is_covered(b, 0)
+  if not (outlines_touch(a, b) or a.surrounds(b.corners[0]) or b.surrounds(a.corners[0])) {
+    prove every s: Spot { not (a.covers(s) and b.covers(s)) } by {
+      outsiders_share_nothing(a, b, s)
     }
   }
-}
-
-proof fn shown_to_overlap(a: Region, b: Region, s: Spot) {
-  require a.covers(s), b.covers(s)
-  claim a.overlaps(b)
 }
 
 proof fn corner_is_covered(region: Region, index: Int) {
   require 0 <= index < region.corners.size
   claim region.covers(region.corners[index])
-
-  ends_are_between(region.start(index), region.corners[index])
-}
-
-proof fn touching_overlap(a: Region, b: Region) {
-  require outlines_touch(a, b)
-  claim a.overlaps(b)
-
-  prove every s: Spot {
-    if a.has_on_outline(s) and b.has_on_outline(s) { a.overlaps(b) }
-  } by {
-    shown_to_overlap(a, b, s)
-  }
-}
-
-proof fn touching_is_mutual(a: Region, b: Region) {
-  require not outlines_touch(a, b)
-  claim not outlines_touch(b, a)
-
-  prove every i in 0..a.corners.size {
-    every j in 0..b.corners.size {
-      not segments_touch(a.start(i), a.corners[i], b.start(j), b.corners[j])
-    }
-  } by {
-    prove not b.outline_touches(a.start(i), a.corners[i])
-    prove not segments_touch(b.start(j), b.corners[j], a.start(i), a.corners[i])
-  }
 }
 
 proof fn outsiders_share_nothing(a: Region, b: Region, s: Spot) {
@@ -76,9 +35,9 @@ proof fn outsiders_share_nothing(a: Region, b: Region, s: Spot) {
     spec on_a = first_hit(a, s, a.corners.size)
     spec on_b = first_hit(b, s, b.corners.size)
     if on_a is some(p) and on_b is some(q) {
+      // But each outline is all outside the other region.
       outline_stays(a, b, p)
       outline_stays(b, a, q)
-      round_trip(s, p, q)
       if p.run(q) >= 0 { covered_up_to_hit(b, s, p, q) } else { covered_up_to_hit(a, s, q, p) }
     }
   }
@@ -100,6 +59,7 @@ proof fn hit_is_level(a: Spot, b: Spot, s: Spot) {
   require spans(a, b, s)
   claim hit(a, b, s).is_between(a, b) and s.rise(hit(a, b, s)) == 0
 
+  // The edge may go up or down.
   if s.rise(b) > 0 {
     mix_is_between(a, b, s.rise(b), -s.rise(a))
   } else {
@@ -124,9 +84,6 @@ proof fn crossing_at_level(a: Spot, b: Spot, s: Spot, p: Spot) {
     round_trip(p, h, a)
     round_trip(p, h, b)
     turn_from(a, b, h, p)
-    signs_multiply(-a.rise(b), h.run(p))
-    prove h.rise(p) == 0
-    prove sign(turn(a, b, p)) == sign_of_product(-a.rise(b), h.run(p))
   }
 }
 
@@ -195,7 +152,6 @@ proof fn crossings_up_to_hit(region: Region, s: Spot, p: Spot, first: Spot, coun
 
   if count > 0 {
     crossings_up_to_hit(region, s, p, first, count - 1)
-    prove region.is_behind(count - 1, s, first)
     crossing_up_to_hit(region.start(count - 1), region.corners[count - 1], s, p, first)
   }
 }
@@ -205,7 +161,6 @@ proof fn crossing_up_to_hit(a: Spot, b: Spot, s: Spot, p: Spot, first: Spot) {
   require crossing(a, b, s) == 0 or first.run(hit(a, b, s)) >= 0
   claim crossing(a, b, p) == crossing(a, b, s)
 
-  no_way(s)
   crossing_at_level(a, b, s, s)
   crossing_at_level(a, b, s, p)
   round_trip(s, p, hit(a, b, s))

@@ -46,6 +46,8 @@ proof fn shared_spot_passes(a: Spot, b: Spot, c: Spot, d: Spot, s: Spot) {
   round_trip(s, a, d)
   round_trip(s, b, c)
   round_trip(s, b, d)
+
+  // Each segment has a spot on the other's line.
   ends_straddle(a, b, c, d, s)
   ends_straddle(c, d, a, b, s)
 }
@@ -62,10 +64,6 @@ proof fn ends_straddle(a: Spot, b: Spot, c: Spot, d: Spot, s: Spot) {
 proof fn between_straddles(s: Spot, a: Spot, b: Spot, m: Int, n: Int) {
   require s.is_between(a, b)
   claim not have_one_sign(m * s.run(a) + n * s.rise(a), m * s.run(b) + n * s.rise(b))
-
-  reordered(a, b, s)
-  turn_is_cross_product(s, a, b)
-  opposites_straddle(s.run(a), s.rise(a), s.run(b), s.rise(b), m, n)
 }
 
 // Segments on one line meet at an end of one of them.
@@ -74,21 +72,15 @@ proof fn in_line_touch(a: Spot, b: Spot, c: Spot, d: Spot) {
   require turn(a, b, c) == 0, turn(a, b, d) == 0, turn(c, d, a) == 0, turn(c, d, b) == 0
   claim segments_touch(a, b, c, d)
 
+  // Each end is in line with the other segment.
   triangle(a, b, c)
   triangle(a, b, d)
   triangle(c, d, a)
   triangle(c, d, b)
   prove a.is_between(c, d) or b.is_between(c, d) or c.is_between(a, b) or d.is_between(a, b)
-  ends_are_between(a, b)
-  ends_are_between(c, d)
 }
 
-proof fn ends_are_between(a: Spot, b: Spot) {
-  claim a.is_between(a, b) and b.is_between(a, b)
-
-  prove turn(a, b, a) == 0 and turn(a, b, b) == 0
-  prove a.run(a) == 0 and a.rise(a) == 0 and b.run(b) == 0 and b.rise(b) == 0
-}
+proof fn ends_are_between(a: Spot, b: Spot) { claim a.is_between(a, b) and b.is_between(a, b) }
 
 // Otherwise they meet where their lines cross, which is a mix of the ends of either.
 proof fn crossed_touch(a: Spot, b: Spot, c: Spot, d: Spot) {
@@ -128,8 +120,6 @@ proof fn mixes_touch(
   require of_a * a.half + of_b * b.half == of_c * c.half + of_d * d.half
   claim segments_touch(a, b, c, d)
 
-  prove mix(a, b, of_a, of_b) == mix(c, d, of_c, of_d)
-
   mix_is_between(a, b, of_a, of_b)
   mix_is_between(c, d, of_c, of_d)
 }
@@ -150,7 +140,6 @@ proof fn mix_is_between(a: Spot, b: Spot, of_a: Int, of_b: Int) {
   claim mix(a, b, of_a, of_b).is_between(a, b)
 
   spec s = mix(a, b, of_a, of_b)
-  prove turn(a, b, s) == 0
   products_cancel(of_a, s.run(a), of_b, s.run(b), 0, 0)
   products_cancel(of_a, s.rise(a), of_b, s.rise(b), 0, 0)
 }

@@ -21,10 +21,6 @@ proof fn signs_multiply(a: Int, b: Int) { claim sign(a * b) == sign_of_product(a
 proof fn products_cancel(a: Int, b: Int, c: Int, d: Int, e: Int, f: Int) {
   require a * b + c * d + e * f == 0
   claim could_cancel(sign_of_product(a, b), sign_of_product(c, d), sign_of_product(e, f))
-
-  signs_multiply(a, b)
-  signs_multiply(c, d)
-  signs_multiply(e, f)
 }
 
 // A path that comes back to its start goes left if it goes right, and down if it goes up.
@@ -53,7 +49,6 @@ pub proof fn side_is_turn(a: Spot, b: Spot, c: Spot) {
   claim sign(turn(a, b, c)) == sign(a.run(b) * a.rise(c) - a.rise(b) * a.run(c))
 
   turn_is_cross_product(a, b, c)
-  signs_multiply(a.half, turn(a, b, c))
 }
 
 spec fn turn_fits(a: Spot, b: Spot, c: Spot) -> Bool {
@@ -68,7 +63,6 @@ proof fn corner(a: Spot, b: Spot, c: Spot) {
   claim turn_fits(a, b, c)
 
   turn_is_cross_product(a, b, c)
-  products_cancel(a.half, -turn(a, b, c), a.run(b), a.rise(c), a.rise(b), -a.run(c))
 }
 
 spec fn turns_agree(a: Spot, b: Spot, c: Spot) -> Bool {
@@ -80,15 +74,14 @@ spec fn turns_agree(a: Spot, b: Spot, c: Spot) -> Bool {
     and turn(c, b, a) == -whole
 }
 
-proof fn reordered(a: Spot, b: Spot, c: Spot) { claim turns_agree(a, b, c) }
-
 // All of those facts about three spots.
 proof fn triangle(a: Spot, b: Spot, c: Spot) {
   claim comes_back(a, b, c) and turns_agree(a, b, c)
   claim turn_fits(a, b, c) and turn_fits(b, c, a) and turn_fits(c, a, b)
 
   round_trip(a, b, c)
-  reordered(a, b, c)
+
+  // The turn can be measured at any of the three.
   corner(a, b, c)
   corner(b, c, a)
   corner(c, a, b)
@@ -112,15 +105,6 @@ proof fn fan(from: Spot, a: Spot, b: Spot, c: Spot) {
   )
 }
 
-// If (ax, ay) and (bx, by) point opposite ways, no line through the origin has both on one side.
-proof fn opposites_straddle(ax: Int, ay: Int, bx: Int, b_y: Int, m: Int, n: Int) {
-  require ax * b_y == ay * bx, not have_one_sign(ax, bx), not have_one_sign(ay, b_y)
-  claim not have_one_sign(m * ax + n * ay, m * bx + n * b_y)
-
-  products_cancel(m * ax + n * ay, bx, m * bx + n * b_y, -ax, 0, 0)
-  products_cancel(m * ax + n * ay, b_y, m * bx + n * b_y, -ay, 0, 0)
-}
-
 // A turn, measured from another spot on the line.
 proof fn turn_from(a: Spot, b: Spot, on_line: Spot, c: Spot) {
   require turn(a, b, on_line) == 0
@@ -128,6 +112,4 @@ proof fn turn_from(a: Spot, b: Spot, on_line: Spot, c: Spot) {
 
   prove on_line.half * turn(a, b, c)
     == c.half * turn(a, b, on_line) - a.rise(b) * on_line.run(c) + a.run(b) * on_line.rise(c)
-
-  signs_multiply(on_line.half, turn(a, b, c))
 }

@@ -5,12 +5,6 @@ part of transform
 pub proof fn keeps_every_length(o: Operation, metric: Metric, x: Int, y: Int) {
   require o.keeps(metric)
   claim metric.square(o.xx * x + o.xy * y, o.yx * x + o.yy * y) == metric.square(x, y)
-
-  spec first = metric.square(o.xx, o.yx)
-  spec second = metric.square(o.xy, o.yy)
-  spec diagonal = metric.square(o.xx + o.xy, o.yx + o.yy)
-  prove metric.square(o.xx * x + o.xy * y, o.yx * x + o.yy * y)
-    == first * x * x + (diagonal - first - second) * x * y + second * y * y
 }
 
 internal proof fn product_keeps(
@@ -40,8 +34,6 @@ internal proof fn inverse_keeps(operation: Operation, metric: Metric) {
 proof fn undone_length(o: Operation, metric: Metric, x: Int, y: Int, to_x: Int, to_y: Int) {
   require o.keeps(metric), o.xx * x + o.xy * y == to_x, o.yx * x + o.yy * y == to_y
   claim metric.square(x, y) == metric.square(to_x, to_y)
-
-  keeps_every_length(o, metric, x, y)
 }
 
 // The slide back is the first one, turned back and reversed, and `o` has its odd halves.

@@ -29,8 +29,6 @@ proof fn crossing_changes_at_ends(a: Spot, b: Spot, p: Spot, q: Spot) {
   triangle(p, q, b)
   fan(a, b, p, q)
   fan(b, a, p, q)
-  fan(p, q, a, b)
-  fan(q, p, a, b)
 }
 
 // Around a whole outline, those changes cancel.
@@ -111,11 +109,5 @@ proof fn between_in_turn(p: Spot, q: Spot, s: Spot, t: Spot) {
   triangle(s, q, t)
   triangle(p, q, t)
   triangle(p, s, t)
-  turn_from(p, q, s, t)
-  turn_from(p, q, s, q)
-  turn_from(p, q, q, s)
-  turn_from(p, q, q, t)
-  ends_are_between(p, q)
-  between_straddles(t, s, q, -p.rise(q), p.run(q))
   fan(q, p, s, t)
 }
