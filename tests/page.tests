@@ -1,3 +1,5 @@
+import random
+
 import ../cell { Cell, PageMatrix, PagePoint }
 import ../group { Group }
 import ../pattern { Pattern }
@@ -89,6 +91,14 @@ test "so does one in a long, tall or nearly flat cell" (near: Near, column: Int,
       expect_kept_on_corners(Cell(a, b, degrees), near, column % 100_000_000, row % 100_000_000)
     }
   }
+}
+
+// Far along the short diagonal, large columns and rows cancel to a small place on the page.
+test "so does one far along a flat cell's short diagonal" (near: Near, seed: u64) {
+  var rng = random.new(seed)
+  row = rng.below(100_000_000_000)
+  expect_kept_on_corners(Cell(1.0, 1.0, 0.01), near, -row, row)
+  expect_kept_on_corners(Cell(1.0, 1.0, 179.99), near, row, row)
 }
 
 test "a window is at most two millionths of the cell's sides too large, on each side" (
