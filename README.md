@@ -80,19 +80,56 @@ more. In bench/main.stet, on p6m, a point is made and folded in 90 ns, the 1,600
 200-point stroke take 4 ms, and 12 million copies of a 10-point stroke take 3 s.
 
 ## What's proved
+**Folding**
 - Two points fold to the same representative exactly when one of the pattern's symmetries carries one
-  onto the other, and `transform_between` then finds such a symmetry.
-- The representative is one of the point's own copies, with 0 ≤ x, y < 1. Folding never fails.
+  onto the other. `transform_between` then finds such a symmetry, which is unmirrored if any is.
+- The representative is the least of the point's own copies with 0 ≤ x, y < 1, by y and then by x.
+  Folding never fails. `orbit` lists just those copies, once each.
+
+**Copies**
+- `copies` lists every copy that shares a point with the window, and no other. Each one's transform
+  is a symmetry of the pattern, and is unmirrored if any that makes that copy is.
 - No two listed copies put all of the motif's points in the same places, so a point on a mirror or a
-  center is never listed twice. Each copy's transform is a symmetry of the pattern.
-- A pattern's operations form a group.
+  center is never listed twice.
+- Without `max_tries`, it doesn't refuse a motif and a window whose points are within a hundred
+  million cells of the origin, and have even denominators of at most a billion.
+- `meets` is true exactly when two shapes share a point. `moved` moves each point exactly, and fails
+  only if one would be out of range.
+
+plane.stet says what "share a point" means, without calling the code: some point with rational
+coordinates is in both shapes, on a line or inside a polygon by the nonzero rule.
+
+**Cells and groups**
+- `Cell` accepts just finite sides above 0 and an angle strictly between 0 and 180 degrees. `Pattern`
+  accepts just the cells in the table above, with no tolerance.
+- A pattern's operations form a group, and none of them stretches or skews a copy. That's about
+  exact lengths in a cell with those equal sides and that angle, and not about floats on the page.
+- A copy is called mirrored exactly when its transform swaps left turns with right ones.
+
+**Numbers**
 - A point is exactly the fraction that you gave, and two points at one place are `==`.
-- `apply`, `then` and `inverse` are exact whenever they succeed.
+- `apply`, `then` and `inverse` are exact whenever they succeed. `apply` fails only if the answer is
+  out of range. With slides of at most 10^18 cells, `inverse` never fails, and nor does `then` for
+  two symmetries of one pattern.
+
+The proofs rely on the claims of Stet's own libraries, including its big integers. Apart from
+`fold`'s, they're about calls that return, so they don't rule out a panic or running out of memory.
+
+## What's checked at run time
+Some sums in `copies`, `transform_between` and the transforms' own calls keep a test for overflow, and
+a new operation is tested to keep areas. `Pattern` tests that its generators make at most twelve
+operations. Each of those would panic, and not give a wrong answer. No test has made one fail through
+a public call, including those at the ends of the range.
 
 ## What's only tested
-- That `copies` lists every copy that reaches the window and no other. It's compared with a search
-  that has its own geometry, on random dots, strokes and polygons in every group.
-- That each group is the one that it's named for, and which of its operations are mirrored. All
-  seventeen are compared with the tables, as written out in group.tests.
-- That a cell is refused exactly when the group would stretch or skew a copy in it.
-- That `orbit` agrees with a search, and the four calls for the page.
+- That each group is the one that it's named for. All seventeen are compared with the tables, as
+  written out in group.tests, and their centers and mirrors with Conway's signatures.
+- That the table refuses no more cells than it has to, since the group would stretch or skew a copy
+  in each.
+- The order of the copies, and that which symmetry is listed for one doesn't depend on the window.
+  The whole list is compared with a search that has its own geometry, on random dots, strokes and
+  polygons in every group, with mixed denominators and up to a billion cells out.
+- How `max_tries` counts, and that beyond the sizes above `copies` only fails with `:out_of_range`.
+- That `Shape.dot` and `Shape.box` have the points that you gave, and how values print.
+- The four calls for the page, including that `cell.window` covers its viewport in long, tall and
+  nearly flat cells.
