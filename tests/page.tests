@@ -119,3 +119,24 @@ test "a window leaves out a point that's just outside" (group: Group, near: Near
   window = cell.window(at(place.x + 0.001, place.y - 50.0), at(place.x + 99.0, place.y + 50.0))
   expect not window.meets(Shape.dot(near.point()))
 }
+
+// Counts the copies of a dot at the origin that a viewport gets.
+fn dots_in_view(cell: Cell, corner: PagePoint, opposite: PagePoint) -> Int {
+  Pattern(:p1, cell).copies(Shape.dot(Point(0, 0)), cell.window(corner, opposite)).size
+}
+
+test "nine rows of a very long cell have nine copies, and so do nine columns of a very tall one" {
+  expect dots_in_view(Cell(1e9, 1.0), at(-0.5, 0.5), at(0.5, 9.5)) == 9
+  expect dots_in_view(Cell(1.0, 1e9), at(0.5, -0.5), at(9.5, 0.5)) == 9
+}
+
+test "a window keeps a distant point when the cell is tiny" {
+  cell = Cell(1e-200, 1e-200)
+  point = Point(700_000_000_001, 1, over: 7)
+  expect cell.window(cell.to_page(point), cell.to_page(point)).meets(Shape.dot(point))
+}
+
+test "a huge cell has a window" {
+  side = each(1e200, 1e308)
+  expect dots_in_view(Cell(side, side), at(0.5 * side, 0.5 * side), at(1.5 * side, 1.5 * side)) == 1
+}
