@@ -140,3 +140,64 @@ test "a huge cell has a window" {
   side = each(1e200, 1e308)
   expect dots_in_view(Cell(side, side), at(0.5 * side, 0.5 * side), at(1.5 * side, 1.5 * side)) == 1
 }
+
+// A cell in any unit, which may be very long, very tall or nearly flat.
+fn random_cell(edit rng: random.Rng) -> Cell {
+  short = (1.0 + rng.float()) * 10.0.powi(rng.below(561) - 280)
+  long = short * 10.0.pow(9.0 * rng.float())
+  flat = 10.0.pow(-12.0 * rng.float())
+  degrees = [90.0, 1.0 + 178.0 * rng.float(), flat, 180.0 - flat][rng.below(4)]
+  if rng.below(2) == 0 { Cell(long, short, degrees) } else { Cell(short, long, degrees) }
+}
+
+// A point that may be a hundred billion cells out.
+fn random_point(edit rng: random.Rng) -> Point {
+  far = 7 * 10.pow(rng.below(12))
+  Point(rng.below(2 * far) - far, rng.below(2 * far) - far, over: 7)
+}
+
+// The height of a row. It doesn't come from the package, and it's accurate in a flat cell too.
+fn row_height(cell: Cell) -> F64 {
+  acute = if cell.degrees > 90.0 { 180.0 - cell.degrees } else { cell.degrees }
+  cell.b * acute.to_radians().sin()
+}
+
+// Returns the far corner of a viewport that's up to ten columns wide and ten rows high.
+fn random_opposite(edit rng: random.Rng, cell: Cell, corner: PagePoint) -> PagePoint {
+  at(
+    corner.x + F64(rng.below(21) - 10) * cell.a,
+    corner.y + F64(rng.below(21) - 10) * row_height(cell),
+  )
+}
+
+test "in any cell, a window keeps a point on its corner" (seed: u64) {
+  var rng = random.new(seed)
+  for _ in 0..50 {
+    cell = random_cell(edit rng)
+    point = random_point(edit rng)
+    place = cell.to_page(point)
+    for corner in [place, at(place.x, F64(point.y) / F64(point.denominator()) * row_height(cell))] {
+      expect cell.window(corner, random_opposite(edit rng, cell, corner)).meets(Shape.dot(point))
+    }
+  }
+}
+
+test "in any cell, a window adds at most two millionths of a column or a row" (seed: u64) {
+  var rng = random.new(seed)
+  for _ in 0..50 {
+    cell = random_cell(edit rng)
+    point = random_point(edit rng)
+    corner = cell.to_page(point)
+    opposite = random_opposite(edit rng, cell, corner)
+
+    // Far from the origin, floats only have about fourteen digits to spare.
+    rows = F64(point.y.abs()) / F64(point.denominator()) + 11.0
+    lean = cell.b * cell.degrees.to_radians().cos().abs()
+    slack_x = 2e-6 * cell.a + 1e-14 * (corner.x.abs() + rows * lean)
+    slack_y = (2e-6 + 1e-14 * rows) * row_height(cell)
+    for place in cell.window(corner, opposite).points.map(each => cell.to_page(each)) {
+      expect min((place.x - corner.x).abs(), (place.x - opposite.x).abs()) <= slack_x
+      expect min((place.y - corner.y).abs(), (place.y - opposite.y).abs()) <= slack_y
+    }
+  }
+}
