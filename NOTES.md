@@ -25,7 +25,8 @@
   depend on the window. `transform_between` prefers an unmirrored one too.
 - Copies come in the order of the pattern's operations, then by row, and then by column.
 - A polygon is filled by the nonzero rule, and includes its outline. A shape with no points is refused.
-- `cell.window` is larger than the viewport by about a millionth of the cell's two sides together,
-  and by more very far from the origin. So it may admit a copy that just misses, but never loses one.
+- `cell.window` is larger than the viewport by about a millionth of a column at each side and of a row
+  at the top and bottom, and by more where floats run out of digits, a hundred million cells from the
+  origin. So it may admit a copy that just misses, but never loses one.
 - `then` fails with `:unrelated_transforms` when transforms of different patterns make a shear that an
   operation can't hold.

@@ -45,19 +45,38 @@ pub fn Cell.matrix(self, transform: Transform) -> PageMatrix {
 }
 
 // Returns a window that covers the upright rectangle between two corners. It's larger by about a
-// millionth of the cell's sides, so that rounding never loses a copy.
+// millionth of a column and of a row, so that rounding never loses a copy.
 pub fn Cell.window(self, corner: PagePoint, opposite: PagePoint) -> Shape fails Problem {
   numbers = [corner.x, corner.y, opposite.x, opposite.y]
   if not numbers.all(number => number.is_finite()) { fail Problem.not_finite }
 
-  // The floats' own error grows with the distance from the origin, and as the cell gets flatter.
-  float_error = 8.0 * F64.epsilon() * numbers.sum(number => number.abs()) * @b / @second_side().y
-  margin = (@a + @b) / F64(window_steps) + float_error
-  (left, right) = (min(corner.x, opposite.x) - margin, max(corner.x, opposite.x) + margin)
-  (top, bottom) = (min(corner.y, opposite.y) - margin, max(corner.y, opposite.y) + margin)
-  corners = [(left, top), (right, top), (right, bottom), (left, bottom)]
-  Shape.polygon(corners.map(((x, y)) => @snap(PagePoint { x, y }, window_steps)))
+  (left, right) = (min(corner.x, opposite.x), max(corner.x, opposite.x))
+  (top, bottom) = (min(corner.y, opposite.y), max(corner.y, opposite.y))
+  Shape.polygon([
+    @just_beyond(PagePoint { x: left, y: top }, -1.0, -1.0),
+    @just_beyond(PagePoint { x: right, y: top }, 1.0, -1.0),
+    @just_beyond(PagePoint { x: right, y: bottom }, 1.0, 1.0),
+    @just_beyond(PagePoint { x: left, y: bottom }, -1.0, 1.0),
+  ])
 }
+
+// Returns a point of the window's grid that's just past the place, in the directions of the signs.
+fn Cell.just_beyond(self, place: PagePoint, sign_x: F64, sign_y: F64) -> Point fails Problem {
+  side = @second_side()
+  steps = F64(window_steps)
+  rows = place.y / side.y
+  y = nearest((rows + sign_y * margin(rows.abs())) * steps)
+
+  // This is for the y that was chosen, since one step up a tall, slanted cell passes many columns.
+  lean = F64(y) / steps * side.x / @a
+  columns = place.x / @a
+  x = nearest((columns - lean + sign_x * margin(columns.abs() + lean.abs())) * steps)
+  Point(x, y, window_steps)
+}
+
+// One step of the grid, and the floats' own error, which grows with the distance from the origin.
+// Both the distance and the margin are in cells.
+fn margin(distance: F64) -> F64 { 1.0 / F64(window_steps) + 16.0 * F64.epsilon() * distance }
 
 fn Cell.turned(self, operation: Operation, direction: PagePoint) -> PagePoint {
   (x, y) = @fractions(direction)
@@ -79,7 +98,9 @@ fn Cell.fractions(self, place: PagePoint) -> (F64, F64) {
 }
 
 fn Cell.second_side(self) -> PagePoint {
-  // It's measured from upright, so that a right angle leaves no rounding error.
-  lean = (90.0 - @degrees).to_radians()
-  PagePoint { x: @b * lean.sin(), y: @b * lean.cos() }
+  // Each part is the sine of an angle that's small when the part is, so it keeps all of its digits
+  // in an upright cell and in a flat one.
+  from_upright = 90.0 - @degrees
+  from_flat = min(@degrees, 180.0 - @degrees)
+  PagePoint { x: @b * from_upright.to_radians().sin(), y: @b * from_flat.to_radians().sin() }
 }
