@@ -201,3 +201,9 @@ test "in any cell, a window adds at most two millionths of a column or a row" (s
     }
   }
 }
+
+test "the identity's matrix leaves a copy alone in a nearly flat or a tiny cell" {
+  cell = each(Cell(5.0, 3.0, 1e-14), Cell(1e-310, 1e-310))
+  unmoved = PageMatrix { a: 1.0, b: 0.0, c: 0.0, d: 1.0, e: 0.0, f: 0.0 }
+  expect cell.matrix(Transform { operation: Operation { xx: 1, yy: 1 } }) == unmoved
+}
