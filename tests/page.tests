@@ -207,3 +207,55 @@ test "the identity's matrix leaves a copy alone in a nearly flat or a tiny cell"
   unmoved = PageMatrix { a: 1.0, b: 0.0, c: 0.0, d: 1.0, e: 0.0, f: 0.0 }
   expect cell.matrix(Transform { operation: Operation { xx: 1, yy: 1 } }) == unmoved
 }
+
+// Changes just what the group needs of the cell.
+fn suited(cell: Cell, group: Group) -> Cell {
+  match group.lattice {
+    :oblique => cell
+    :rectangular => Cell(cell.a, cell.b)
+    :rhombic => Cell(cell.a, cell.a, cell.degrees)
+    :square => Cell(cell.a, cell.a)
+    :hexagonal => Cell(cell.a, cell.a, if cell.degrees < 90.0 { 60.0 } else { 120.0 })
+  }
+}
+
+fn expect_rigid(pattern: Pattern) {
+  for operation in pattern.operations {
+    m = pattern.cell.matrix(Transform { operation })
+    sign = if operation.handedness() == :same { 1.0 } else { -1.0 }
+    expect (m.a * m.a + m.b * m.b - 1.0).abs() < 1e-14
+    expect (m.c + sign * m.b).abs() < 1e-14 and (m.d - sign * m.a).abs() < 1e-14
+  }
+}
+
+test "in any cell, a matrix is rigid, and moves the cell's sides as its transform does" (
+  seed: u64,
+) {
+  var rng = random.new(seed)
+  for group in Group.all {
+    cell = suited(random_cell(edit rng), group)
+    pattern = Pattern(group, cell)
+    expect_rigid(pattern)
+    for operation in pattern.operations {
+      m = cell.matrix(Transform { operation })
+      for point in [Point(1, 0), Point(0, 1)] {
+        (from, to) = (cell.to_page(point), cell.to_page(Transform { operation }.apply(point)))
+        expect (m.a * from.x + m.c * from.y + m.e - to.x).abs() < 1e-14 * (cell.a + cell.b)
+        expect (m.b * from.x + m.d * from.y + m.f - to.y).abs() < 1e-14 * (cell.a + cell.b)
+      }
+    }
+  }
+}
+
+test "a matrix is rigid at the ends of what a cell accepts" {
+  least = 0.0.nextafter(1.0)
+  for a in [least, 1.0, F64.max_value()] {
+    for b in [least, 1.0, F64.max_value()] {
+      for degrees in [least, 1e-300, 70.0, 180.0.nextafter(0.0)] {
+        for group in Group.all {
+          expect_rigid(Pattern(group, suited(Cell(a, b, degrees), group)))
+        }
+      }
+    }
+  }
+}
