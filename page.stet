@@ -35,13 +35,25 @@ fn nearest(number: F64) -> Int fails Problem {
 // Returns what the transform does on the page.
 pub fn Cell.matrix(self, transform: Transform) -> PageMatrix {
   o = transform.operation
-  x_axis = @turned(o, PagePoint { x: 1.0, y: 0.0 })
-  y_axis = @turned(o, PagePoint { x: 0.0, y: 1.0 })
   origin = @place(
     F64(transform.column) + F64(o.halves_x) / 2.0,
     F64(transform.row) + F64(o.halves_y) / 2.0,
   )
-  PageMatrix { a: x_axis.x, b: x_axis.y, c: y_axis.x, d: y_axis.y, e: origin.x, f: origin.y }
+
+  // These are the operation's entries for sides of length 1.
+  (xx, xy, yx, yy) = (F64(o.xx), F64(o.xy) * @a / @b, F64(o.yx) * @b / @a, F64(o.yy))
+  (cos, sin) = @cos_and_sin()
+
+  // A flat cell's sine is tiny or even 0, but there this is exactly 0 for every symmetry.
+  skew = xy - yx + (yy - xx) * cos
+  PageMatrix {
+    a: xx + yx * cos,
+    b: yx * sin,
+    c: yx * sin + if skew == 0.0 { 0.0 } else { skew / sin },
+    d: yy - yx * cos,
+    e: origin.x,
+    f: origin.y,
+  }
 }
 
 // Returns a window that covers the upright rectangle between two corners. It's larger by about a
@@ -78,14 +90,6 @@ fn Cell.just_beyond(self, place: PagePoint, sign_x: F64, sign_y: F64) -> Point f
 // Both the distance and the margin are in cells.
 fn margin(distance: F64) -> F64 { 1.0 / F64(window_steps) + 16.0 * F64.epsilon() * distance }
 
-fn Cell.turned(self, operation: Operation, direction: PagePoint) -> PagePoint {
-  (x, y) = @fractions(direction)
-  @place(
-    F64(operation.xx) * x + F64(operation.xy) * y,
-    F64(operation.yx) * x + F64(operation.yy) * y,
-  )
-}
-
 fn Cell.place(self, x: F64, y: F64) -> PagePoint {
   side = @second_side()
   PagePoint { x: x * @a + y * side.x, y: y * side.y }
@@ -98,9 +102,14 @@ fn Cell.fractions(self, place: PagePoint) -> (F64, F64) {
 }
 
 fn Cell.second_side(self) -> PagePoint {
-  // Each part is the sine of an angle that's small when the part is, so it keeps all of its digits
-  // in an upright cell and in a flat one.
+  (cos, sin) = @cos_and_sin()
+  PagePoint { x: @b * cos, y: @b * sin }
+}
+
+// Each is the sine of an angle that's small when the answer is, so it keeps all of its digits in an
+// upright cell and in a flat one.
+fn Cell.cos_and_sin(self) -> (F64, F64) {
   from_upright = 90.0 - @degrees
   from_flat = min(@degrees, 180.0 - @degrees)
-  PagePoint { x: @b * from_upright.to_radians().sin(), y: @b * from_flat.to_radians().sin() }
+  (from_upright.to_radians().sin(), from_flat.to_radians().sin())
 }

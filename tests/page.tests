@@ -259,3 +259,15 @@ test "a matrix is rigid at the ends of what a cell accepts" {
     }
   }
 }
+
+test "a matrix follows a transform that's no symmetry of its cell" (
+  operation: Operation,
+  near: Near,
+) {
+  cell = Cell(30.0, 50.0, 70.0)
+  m = cell.matrix(Transform { operation })
+  from = cell.to_page(near.point())
+  to = cell.to_page(Transform { operation }.apply(near.point()))
+  expect is_near(m.a * from.x + m.c * from.y + m.e, to.x)
+  expect is_near(m.b * from.x + m.d * from.y + m.f, to.y)
+}
