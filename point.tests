@@ -23,3 +23,9 @@ test "a point that can't be held exactly is refused" {
   expect Point(Int.min_value(), 0) fails :out_of_range
   expect Point(Int.max_value(), 0, over: Int.max_value()) == Point(1, 0)
 }
+
+test "the least Int is taken when the fraction reduces" {
+  expect Point(Int.min_value(), 0, over: 1 << 62) == Point(-2, 0)
+  expect Point(0, Int.min_value(), over: Int.min_value()) == Point(0, 1)
+  expect Point(1 << 62, 0, over: Int.min_value()) == Point(-1, 0, over: 2)
+}
