@@ -26,11 +26,13 @@ pub Point is Equal
 
 // Returns the point (x / over, y / over).
 pub fn Point.new(x: Int, y: Int, over: Int = 1) -> Point fails Problem {
-  claim if succeeds {
-    result.x * over == x * result.denominator() and result.y * over == y * result.denominator()
-  }
-
+  claim if succeeds { result.is_at(x, y, over) }
   claim if over != 0 and [x, y, over].all(n => -max_number <= 2 * n <= max_number) { succeeds }
+
+  // It only refuses a place that no Point can hold.
+  claim if fails and over != 0 {
+    every point: Point { not point.is_at(x, y, over) }
+  }
 
   if over == 0 { fail Problem.zero_denominator }
   if min(min(x, y), over) == Int.min_value() { fail Problem.out_of_range }
@@ -47,6 +49,11 @@ pub fn Point.new(x: Int, y: Int, over: Int = 1) -> Point fails Problem {
     y: Numerator.of(y / common * scale) else fail Problem.out_of_range,
     half: HalfDenominator.of(lowest * scale / 2) else fail Problem.out_of_range,
   }
+}
+
+// Whether it's the place (x / over, y / over).
+pub spec fn Point.is_at(self, x: Int, y: Int, over: Int) -> Bool {
+  @x * over == x * @denominator() and @y * over == y * @denominator()
 }
 
 pub fn Point.denominator(self) -> Int { 2 * @half }
