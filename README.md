@@ -107,7 +107,8 @@ coordinates is in both shapes, on a line or inside a polygon by the nonzero rule
 - A copy is called mirrored exactly when its transform swaps left turns with right ones.
 
 **Numbers**
-- A point is exactly the fraction that you gave, and two points at one place are `==`.
+- A point is exactly the fraction that you gave, and two points at one place are `==`. `Point` refuses
+  only a denominator of 0, or a place that's out of range even in its lowest terms.
 - `apply`, `then` and `inverse` are exact whenever they succeed. `apply` fails only if the answer is
   out of range. With slides of at most 10^18 cells, `inverse` never fails, and nor does `then` for
   two symmetries of one pattern.

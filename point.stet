@@ -26,6 +26,7 @@ pub Point is Equal
 
 // Returns the point (x / over, y / over).
 pub fn Point.new(x: Int, y: Int, over: Int = 1) -> Point fails Problem {
+  decreases max(over, -over)
   claim if succeeds { result.is_at(x, y, over) }
   claim if over != 0 and [x, y, over].all(n => -max_number <= 2 * n <= max_number) { succeeds }
 
@@ -35,7 +36,16 @@ pub fn Point.new(x: Int, y: Int, over: Int = 1) -> Point fails Problem {
   }
 
   if over == 0 { fail Problem.zero_denominator }
-  if min(min(x, y), over) == Int.min_value() { fail Problem.out_of_range }
+
+  // gcd can't take the least Int. That's a power of two, so the fraction halves or doesn't reduce.
+  if min(min(x, y), over) == Int.min_value() {
+    if x % 2 == 0 and y % 2 == 0 and over % 2 == 0 { return Point(x / 2, y / 2, over / 2) }
+    prove every point: Point { not point.is_at(x, y, over) } by {
+      least_int_needs_halving(point, x, y, over)
+    }
+
+    fail Problem.out_of_range
+  }
 
   common = x.gcd(y).gcd(over) * over.sign()
   lowest = over / common
@@ -44,10 +54,21 @@ pub fn Point.new(x: Int, y: Int, over: Int = 1) -> Point fails Problem {
   proof divides_in_turn(y, x.gcd(y), common)
   proof quotients_share_no_factor(x, y, over, common)
   proof evened_share_no_factor(x / common, y / common, lowest, scale)
+  (new_x, new_y, half) = (x / common * scale, y / common * scale, lowest * scale / 2)
+  prove half > 0 and 2 * half == lowest * scale
+  prove new_x * over == x * 2 * half and new_y * over == y * 2 * half
+  prove every point: Point {
+    if point.is_at(x, y, over) { point.is_no_smaller_than(new_x, new_y, half) }
+  } by {
+    cross_multiply(point.x, point.half, new_x, half, x, over)
+    cross_multiply(point.y, point.half, new_y, half, y, over)
+    lowest_terms_are_least(point, new_x, new_y, half)
+  }
+
   Point {
-    x: Numerator.of(x / common * scale) else fail Problem.out_of_range,
-    y: Numerator.of(y / common * scale) else fail Problem.out_of_range,
-    half: HalfDenominator.of(lowest * scale / 2) else fail Problem.out_of_range,
+    x: Numerator.of(new_x) else fail Problem.out_of_range,
+    y: Numerator.of(new_y) else fail Problem.out_of_range,
+    half: HalfDenominator.of(half) else fail Problem.out_of_range,
   }
 }
 

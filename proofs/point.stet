@@ -21,6 +21,73 @@ proof fn half_is_least(p: Point, q: Point) {
   }
 }
 
+spec fn Point.is_no_smaller_than(self, x: Int, y: Int, half: Int) -> Bool {
+  max(x, -x) <= max(@x, -@x) and max(y, -y) <= max(@y, -@y) and half <= @half
+}
+
+// Two fractions that both equal n / over equal each other.
+proof fn cross_multiply(a: Int, a_half: Int, b: Int, b_half: Int, n: Int, over: Int) {
+  require over != 0, a * over == n * 2 * a_half, b * over == n * 2 * b_half
+  claim a * b_half == b * a_half
+
+  prove a * b_half * over == b * a_half * over
+}
+
+proof fn lowest_terms_are_least(point: Point, x: Int, y: Int, half: Int) {
+  require half > 0, share_no_factor(x, y, half)
+  require point.x * half == x * point.half, point.y * half == y * point.half
+  claim point.is_no_smaller_than(x, y, half)
+
+  prove every w: Weights {
+    if w.total(x, y, half) == 1 { point.is_no_smaller_than(x, y, half) }
+  } by {
+    spec times = w.total(point.x, point.y, point.half)
+    prove point.half == half * times
+    prove times >= 1
+    prove point.x == x * times and point.y == y * times
+  }
+}
+
+// With an odd number beside it, the least Int keeps too many of its twos to fit in a Point.
+proof fn least_int_needs_halving(point: Point, x: Int, y: Int, over: Int) {
+  require x == Int.min_value() or y == Int.min_value() or over == Int.min_value()
+  require x % 2 != 0 or y % 2 != 0 or over % 2 != 0
+  claim not point.is_at(x, y, over)
+
+  prove every w: Weights {
+    if w.total(point.x, point.y, point.half) == 1 and point.is_at(x, y, over) { false }
+  } by {
+    spec times = w.total(2 * x, 2 * y, over)
+    prove over == point.half * times
+    prove 2 * x == point.x * times and 2 * y == point.y * times
+    prove times % 4 != 0
+    spec twos = if times % 2 == 0 { 2 } else { 1 }
+    spec odd = times / twos
+    prove odd % 2 != 0 and times == odd * twos
+    prove is_two_to_a_power(-Int.min_value()) by { unfold is_two_to_a_power(-Int.min_value()) 64 }
+    if over == Int.min_value() { keeps_twos(point.half * twos, odd, -over) }
+    if x == Int.min_value() { keeps_twos(point.x * twos, odd, -2 * x) }
+    if y == Int.min_value() { keeps_twos(point.y * twos, odd, -2 * y) }
+  }
+}
+
+spec fn is_two_to_a_power(n: Int) -> Bool {
+  decreases max(n, 0)
+
+  n == 1 or (n > 1 and n % 2 == 0 and is_two_to_a_power(n / 2))
+}
+
+proof fn keeps_twos(n: Int, odd: Int, power: Int) {
+  require is_two_to_a_power(power), odd % 2 != 0, n * odd == -power
+  decreases max(power, 0)
+  claim max(n, -n) >= power
+
+  if power > 1 {
+    prove n % 2 == 0
+    keeps_twos(n / 2, odd, power / 2)
+  }
+}
+
 internal proof fn slid_share_no_factor(x: Int, y: Int, half: Int, right: Int, up: Int) {
   require share_no_factor(x, y, half)
   claim share_no_factor(x + right * half, y + up * half, half)
