@@ -28,11 +28,10 @@ fn is_left(a: Point, b: Point, c: Point, d: Point) -> Bool {
 
 // Whether the polygon winds around the point. For a point on its edge, either answer may come.
 internal fn winds_around(corners: [Point], point: Point) -> Bool {
-  claim if corners.size > 0 {
-    result == Region { corners: corners.map(spot), is_filled: true }.surrounds(spot(point))
-  }
+  require corners.size > 0
+  claim result == Region { corners: corners.map(spot), is_filled: true }.surrounds(spot(point))
 
-  var turns = 0, from = corners.last() else return false
+  var turns = 0, from = corners[corners.size - 1]
   spec region = Region { corners: corners.map(spot), is_filled: true }
   for index, to in corners {
     invariant spot(from) == region.start(index) and turns == region.crossings(spot(point), index)
