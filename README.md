@@ -108,19 +108,20 @@ coordinates is in both shapes, on a line or inside a polygon by the nonzero rule
 
 **Numbers**
 - A point is exactly the fraction that you gave, and two points at one place are `==`. `Point` refuses
-  only a denominator of 0, or a place that's out of range even in its lowest terms.
+  only a denominator of 0, or a place that no point of the sizes above can hold.
 - `apply`, `then` and `inverse` are exact whenever they succeed. `apply` fails only if the answer is
   out of range. With slides of at most 10^18 cells, `inverse` never fails, and nor does `then` for
   two symmetries of one pattern.
 
-The proofs rely on the claims of Stet's own libraries, including its big integers. Apart from
-`fold`'s, they're about calls that return, so they don't rule out a panic or running out of memory.
+**Crashes**
+- None of the package's own sums, indexes or conversions can overflow or panic, whatever you pass.
+
+The proofs rely on the claims of Stet's own libraries, including its big integers. They don't rule
+out a panic inside those, or running out of time or memory.
 
 ## What's checked at run time
-Some sums in `copies`, `transform_between` and the transforms' own calls keep a test for overflow, and
-a new operation is tested to keep areas. `Pattern` tests that its generators make at most twelve
-operations. Each of those would panic, and not give a wrong answer. No test has made one fail through
-a public call, including those at the ends of the range.
+`Pattern` tests that its generators make at most twelve operations, and no shear. It would panic, and
+not give a wrong answer. Tests build every group, the hexagonal ones at both angles.
 
 ## What's only tested
 - That each group is the one that it's named for. All seventeen are compared with the tables, as

@@ -37,8 +37,7 @@ pub fn Pattern.copies(self, motif: Shape, window: Shape, max_tries: Size? = none
   claim if max_tries is none and is_ordinary(motif) and is_ordinary(window) { succeeds }
 
   operations = @distinct_operations(motif)
-  if max_tries is some(limit)
-      and operations.sum(each => slides_to_try(each, motif, window).size()) > limit {
+  if max_tries is some(limit) and count_tries(operations, motif, window) > limit {
     fail Problem.too_many_tries(limit)
   }
 
@@ -115,6 +114,7 @@ pub spec fn are_alike(a: Transform, b: Transform, motif: Shape) -> Bool {
 
 // Leaves out each operation whose copies an earlier one already makes.
 fn Pattern.distinct_operations(self, motif: Shape) -> List<Operation> {
+  claim result.size <= max_operations
   claim every operation in result { @operations.has(operation) }
   claim every i in 0..result.size {
     every j in 0..i { not repeats(result[i], result[j], motif) }
@@ -151,6 +151,19 @@ fn cells_between(a: Operation, b: Operation, point: Point) -> (Int, Int)? {
   whole = point.denominator()
   if (a_x - b_x) % whole != 0 or (a_y - b_y) % whole != 0 { return none }
   ((a_x - b_x) / whole, (a_y - b_y) / whole)
+}
+
+fn count_tries(operations: [Operation], motif: Shape, window: Shape) -> i128 {
+  proved require operations.size <= max_operations
+
+  var tries: i128 = 0
+  for index, operation in operations {
+    invariant -index * max_block_size <= tries <= index * max_block_size
+
+    tries += slides_to_try(operation, motif, window).size()
+  }
+
+  tries
 }
 
 fn copies_by(operation: Operation, motif: Shape, window: Shape) -> List<MotifCopy> fails Problem {
@@ -213,14 +226,24 @@ fn copies_by(operation: Operation, motif: Shape, window: Shape) -> List<MotifCop
   copies
 }
 
+// A point is at most max_number / 2 cells from the origin, and a turn can double that.
+const max_slide = max_number / 2 + max_number
+
 // A block of whole cells, or of slides by whole cells.
 data Block { first_column: Int, last_column: Int, first_row: Int, last_row: Int }
 
-fn Block.size(self) -> i128 {
+// One of these for each of a pattern's operations adds up to less than an i128 holds.
+type BlockSize = i128 where -max_block_size <= it <= max_block_size
+const max_block_size = i128.max_value() / max_operations
+
+fn Block.size(self) -> BlockSize {
+  proved require @is_inside(cells_within(max_slide))
+
   (i128(@last_column) - @first_column + 1) * (i128(@last_row) - @first_row + 1)
 }
 
 fn Block.outline(self) -> Shape fails Problem {
+  proved require @is_inside(cells_within(max_slide))
   claim if succeeds { @cells().has_outline(result.region()) }
   claim if @is_inside(cells_within(ordinary_reach)) { succeeds }
 
@@ -229,6 +252,7 @@ fn Block.outline(self) -> Shape fails Problem {
 
 // Returns the slides after which the operation's copy and the window may have a cell in common.
 fn slides_to_try(operation: Operation, motif: Shape, window: Shape) -> Block {
+  claim result.is_inside(cells_within(max_slide))
   claim every motion: Motion {
     if motion.operation == operation and reaches(motion, motif, window) {
       result.cells().has(motion.column, motion.row)
@@ -269,6 +293,9 @@ fn slides_to_try(operation: Operation, motif: Shape, window: Shape) -> Block {
 // Returns the smallest block that holds the operation's copy of the shape.
 fn cells_around(operation: Operation, shape: Shape) -> Block {
   spec moved = shape.region().moved(unslid(operation))
+  claim result.is_inside(
+    cells_within(if operation == identity { max_number / 2 } else { max_number })
+  )
   claim result.cells().holds_corners(moved)
   claim every cells: Cells {
     if cells.holds_corners(moved) { result.is_inside(cells) }

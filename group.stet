@@ -26,7 +26,7 @@ pub table Group | lattice: Lattice {
 }
 
 // The largest group, p6m, has this many operations.
-const max_operations = 12
+pub const max_operations = 12
 
 const half_turn = Operation { xx: -1, yy: -1 }
 const quarter_turn = Operation { xy: -1, yx: 1 }
@@ -86,6 +86,8 @@ pub spec fn all_keep(operations: [Operation], metric: Metric) -> Bool {
 // Returns all that the generators make. The identity is first, and the mirrored operations are
 // last.
 internal fn generate(generators: [Operation]) -> List<Operation> {
+  require generators.size < max_operations
+  claim result.size <= max_operations
   claim is_group(result)
   claim has_mirrored_last(result)
   claim every metric: Metric {

@@ -3,12 +3,12 @@
 part copies, fold, proofs/copies
 
 import ./cell { Cell }
-import ./group { Group, all_keep, generate, has_mirrored_last, is_group }
+import ./group { Group, all_keep, generate, has_mirrored_last, is_group, max_operations }
 import ./plane {
   Cells, Motion, Region, motion_of, outline_is_overlapped, overlap_is_seen_from_motif,
   slide_is_bounded, slides_between, spot, unslid,
 }
-import ./point { Point }
+import ./point { Point, max_number }
 import ./problem { Problem }
 import ./shape { Shape }
 import ./transform { Handedness, Metric, Operation, Transform, identity }
@@ -20,6 +20,7 @@ pub type Pattern {
   pub readonly operations: List<Operation>,
 }
   claim @cell.suits(@group.lattice)
+  claim @operations.size <= max_operations
   claim is_group(@operations)
   claim has_mirrored_last(@operations)
 

@@ -178,12 +178,15 @@ pub spec fn Transform.is_modest(self) -> Bool {
   -max_number <= @column <= max_number and -max_number <= @row <= max_number
 }
 
+// Any transform's slide along one side, in half cells.
+internal type Slide = i128 where 2 * i128(Int.min_value()) <= it <= 2 * i128(Int.max_value()) + 1
+
 // Returns where the origin goes, in half cells.
-internal fn Transform.slide_in_halves(self) -> (i128, i128) {
+internal fn Transform.slide_in_halves(self) -> (Slide, Slide) {
   (2 * i128(@column) + @operation.halves_x, 2 * i128(@row) + @operation.halves_y)
 }
 
-fn Operation.turned(self, slide: (i128, i128)) -> (i128, i128) {
+fn Operation.turned(self, slide: (Slide, Slide)) -> (i128, i128) {
   (@xx * slide.0 + @xy * slide.1, @yx * slide.0 + @yy * slide.1)
 }
 
@@ -209,7 +212,7 @@ pub Transform is Shown {
   }
 }
 
-fn formula(x: Entry, y: Entry, halves: i128) -> Text {
+fn formula(x: Entry, y: Entry, halves: Slide) -> Text {
   slide = if halves % 2 == 0 { "{halves.abs() / 2}" } else { "{halves.abs()}/2" }
   (term(x, "x") + term(y, "y") + term(halves, slide)).trim_prefix("+")
 }

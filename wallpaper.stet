@@ -2,6 +2,9 @@
 
 pub module
 
+// No sum or index can crash an editor, whatever numbers it passes.
+must only panic explicitly
+
 import ./cell
 import ./group
 import ./pattern
