@@ -6,7 +6,7 @@ import ./group { Lattice }
 import ./point { Point }
 import ./problem { Problem }
 import ./shape { Shape }
-import ./transform { Metric, Operation, Transform }
+import ./transform { Metric, Transform }
 
 // The lengths of the first and second sides, in any unit, and the angle between them.
 pub type Cell { pub readonly a: F64, pub readonly b: F64, pub readonly degrees: F64 }
