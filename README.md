@@ -75,9 +75,10 @@ A point's numerators and its even common denominator go up to 10^18, and a call 
 with `:out_of_range`. Steps of a billionth work out to a hundred million cells from the origin.
 
 `copies` tries each operation in every cell where the bounds of the motif and the window could
-overlap. If users can zoom out without end, pass `max_tries`, and it fails at once when there would be
-more. In bench/main.stet, on p6m, a point is made and folded in 90 ns, the 1,600 copies of a
-200-point stroke take 4 ms, and 12 million copies of a 10-point stroke take 3 s.
+overlap, which for a long diagonal shape, or a viewport on a nearly flat cell, is far more cells than
+have a copy. If users can zoom out or flatten the cell without end, pass `max_tries`, and it fails at
+once when there would be more. In bench/main.stet, on p6m, a point is made and folded in 100 ns, the
+1,600 copies of a 200-point stroke take 5 ms, and 12 million copies of a 10-point stroke take 3 s.
 
 ## What's proved
 **Folding**
@@ -133,5 +134,5 @@ not give a wrong answer. Tests build every group, the hexagonal ones at both ang
   polygons in every group, with mixed denominators and up to a billion cells out.
 - How `max_tries` counts, and that beyond the sizes above `copies` only fails with `:out_of_range`.
 - That `Shape.dot` and `Shape.box` have the points that you gave, and how values print.
-- The four calls for the page, including that `cell.window` covers its viewport in long, tall and
-  nearly flat cells.
+- The four calls for the page. That includes that `cell.window` covers its viewport and little more,
+  and that a symmetry's matrix is rigid, in tiny, huge, long, tall and nearly flat cells.
