@@ -157,11 +157,7 @@ fn count_tries(operations: [Operation], motif: Shape, window: Shape) -> i128 {
   proved require operations.size <= max_operations
 
   var tries: i128 = 0
-  for index, operation in operations {
-    invariant -index * max_block_size <= tries <= index * max_block_size
-
-    tries += slides_to_try(operation, motif, window).size()
-  }
+  for operation in operations { tries += slides_to_try(operation, motif, window).size() }
 
   tries
 }

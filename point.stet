@@ -60,8 +60,6 @@ pub fn Point.new(x: Int, y: Int, over: Int = 1) -> Point fails Problem {
   prove every point: Point {
     if point.is_at(x, y, over) { point.is_no_smaller_than(new_x, new_y, half) }
   } by {
-    cross_multiply(point.x, point.half, new_x, half, x, over)
-    cross_multiply(point.y, point.half, new_y, half, y, over)
     lowest_terms_are_least(point, new_x, new_y, half)
   }
 

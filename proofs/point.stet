@@ -25,14 +25,6 @@ spec fn Point.is_no_smaller_than(self, x: Int, y: Int, half: Int) -> Bool {
   max(x, -x) <= max(@x, -@x) and max(y, -y) <= max(@y, -@y) and half <= @half
 }
 
-// Two fractions that both equal n / over equal each other.
-proof fn cross_multiply(a: Int, a_half: Int, b: Int, b_half: Int, n: Int, over: Int) {
-  require over != 0, a * over == n * 2 * a_half, b * over == n * 2 * b_half
-  claim a * b_half == b * a_half
-
-  prove a * b_half * over == b * a_half * over
-}
-
 proof fn lowest_terms_are_least(point: Point, x: Int, y: Int, half: Int) {
   require half > 0, share_no_factor(x, y, half)
   require point.x * half == x * point.half, point.y * half == y * point.half
@@ -43,8 +35,6 @@ proof fn lowest_terms_are_least(point: Point, x: Int, y: Int, half: Int) {
   } by {
     spec times = w.total(point.x, point.y, point.half)
     prove point.half == half * times
-    prove times >= 1
-    prove point.x == x * times and point.y == y * times
   }
 }
 
@@ -60,11 +50,11 @@ proof fn least_int_needs_halving(point: Point, x: Int, y: Int, over: Int) {
     spec times = w.total(2 * x, 2 * y, over)
     prove over == point.half * times
     prove 2 * x == point.x * times and 2 * y == point.y * times
+
+    // One of the three is odd, so the common factor has at most one two in it.
     prove times % 4 != 0
     spec twos = if times % 2 == 0 { 2 } else { 1 }
     spec odd = times / twos
-    prove odd % 2 != 0 and times == odd * twos
-    prove is_two_to_a_power(-Int.min_value()) by { unfold is_two_to_a_power(-Int.min_value()) 64 }
     if over == Int.min_value() { keeps_twos(point.half * twos, odd, -over) }
     if x == Int.min_value() { keeps_twos(point.x * twos, odd, -2 * x) }
     if y == Int.min_value() { keeps_twos(point.y * twos, odd, -2 * y) }
@@ -82,10 +72,7 @@ proof fn keeps_twos(n: Int, odd: Int, power: Int) {
   decreases max(power, 0)
   claim max(n, -n) >= power
 
-  if power > 1 {
-    prove n % 2 == 0
-    keeps_twos(n / 2, odd, power / 2)
-  }
+  if power > 1 { keeps_twos(n / 2, odd, power / 2) }
 }
 
 internal proof fn slid_share_no_factor(x: Int, y: Int, half: Int, right: Int, up: Int) {
