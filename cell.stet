@@ -8,8 +8,15 @@ import ./problem { Problem }
 import ./shape { Shape }
 import ./transform { Metric, Transform }
 
+internal type QuarterTurns = Int where 0 <= it <= 3
+
 // The lengths of the first and second sides, in any unit, and the angle between them.
-pub type Cell { pub readonly a: F64, pub readonly b: F64, pub readonly degrees: F64 }
+pub type Cell {
+  pub readonly a: F64,
+  pub readonly b: F64,
+  pub readonly degrees: F64,
+  internal readonly turns: QuarterTurns = 0,
+}
 
 pub Cell is Equal
 
@@ -24,6 +31,9 @@ pub fn Cell.new(a: F64, b: F64, degrees: F64 = 90.0) -> Cell fails Problem {
   if not (has_area and a.is_finite() and b.is_finite()) { fail Problem.impossible_cell }
   Cell { a, b, degrees }
 }
+
+// Returns the cell after a quarter turn on the page, which takes the place (x, y) to (-y, x).
+pub fn Cell.turned(self) -> Cell { Cell { ..self, turns: (@turns + 1) % 4 } }
 
 // There's no tolerance, because in a cell that's nearly right every turn would skew the motif.
 pub fn Cell.suits(self, lattice: Lattice) -> Bool {

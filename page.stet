@@ -1,8 +1,9 @@
 // Between fractions of the cell and the page that an editor draws on. Nothing else in the package
 // rounds.
 //
-// The page has the cell's units and origin. The cell's first side lies along the x axis, and its
-// second is turned from that toward the y axis.
+// The page has the cell's units and origin. Before any quarter turns, the cell's first side lies
+// along the x axis, and its second is turned from that toward the y axis. Only the public calls
+// know of those turns, and their helpers work on the page as it was before them.
 
 part of cell
 
@@ -16,7 +17,7 @@ const window_steps = 1 << 20
 
 pub fn Cell.to_page(self, point: Point) -> PagePoint {
   denominator = F64(point.denominator())
-  @place(F64(point.x) / denominator, F64(point.y) / denominator)
+  @place(F64(point.x) / denominator, F64(point.y) / denominator).turned(@turns)
 }
 
 // Returns the point at a place on the page, with each coordinate rounded to a multiple of 1 / over.
@@ -24,7 +25,7 @@ pub fn Cell.to_page(self, point: Point) -> PagePoint {
 pub fn Cell.snap(self, place: PagePoint, over: Int) -> Point fails Problem {
   if not (place.x.is_finite() and place.y.is_finite()) { fail Problem.not_finite }
 
-  (x, y) = @fractions(place)
+  (x, y) = @fractions(@unturned(place))
   Point(nearest(x * F64(over)), nearest(y * F64(over)), over)
 }
 
@@ -34,6 +35,12 @@ fn nearest(number: F64) -> Int fails Problem {
 
 // Returns what the transform does on the page.
 pub fn Cell.matrix(self, transform: Transform) -> PageMatrix {
+  var matrix = @unturned_matrix(transform)
+  for _ in 0..@turns { matrix = matrix.turned() }
+  matrix
+}
+
+fn Cell.unturned_matrix(self, transform: Transform) -> PageMatrix {
   o = transform.operation
   origin = @place(
     F64(transform.column) + F64(o.halves_x) / 2.0,
@@ -62,8 +69,9 @@ pub fn Cell.window(self, corner: PagePoint, opposite: PagePoint) -> Shape fails 
   numbers = [corner.x, corner.y, opposite.x, opposite.y]
   if not numbers.all(number => number.is_finite()) { fail Problem.not_finite }
 
-  (left, right) = (min(corner.x, opposite.x), max(corner.x, opposite.x))
-  (top, bottom) = (min(corner.y, opposite.y), max(corner.y, opposite.y))
+  (from, to) = (@unturned(corner), @unturned(opposite))
+  (left, right) = (min(from.x, to.x), max(from.x, to.x))
+  (top, bottom) = (min(from.y, to.y), max(from.y, to.y))
   Shape.polygon([
     @just_beyond(PagePoint { x: left, y: top }, -1.0, -1.0),
     @just_beyond(PagePoint { x: right, y: top }, 1.0, -1.0),
@@ -113,3 +121,23 @@ fn Cell.cos_and_sin(self) -> (F64, F64) {
   from_flat = min(@degrees, 180.0 - @degrees)
   (from_upright.to_radians().sin(), from_flat.to_radians().sin())
 }
+
+// Returns where the place was before the cell was turned.
+fn Cell.unturned(self, place: PagePoint) -> PagePoint { place.turned((4 - @turns) % 4) }
+
+fn PagePoint.turned(self, turns: QuarterTurns) -> PagePoint {
+  match turns {
+    0 => self
+    1 => PagePoint { x: negated(@y), y: @x }
+    2 => PagePoint { x: negated(@x), y: negated(@y) }
+    3 => PagePoint { x: @y, y: negated(@x) }
+  }
+}
+
+// Returns the matrix that does the same on a page that's had a quarter turn.
+fn PageMatrix.turned(self) -> PageMatrix {
+  PageMatrix { a: @d, b: negated(@c), c: negated(@b), d: @a, e: negated(@f), f: @e }
+}
+
+// Unlike -number, this leaves a 0 with no minus sign to print.
+fn negated(number: F64) -> F64 { 0.0 - number }

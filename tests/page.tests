@@ -6,7 +6,7 @@ import ../pattern { Pattern }
 import ../point { Point }
 import ../shape { Shape }
 import ../transform { Operation, Transform }
-import ./samples { Near }
+import ./samples { Near, turned }
 
 fn at(x: F64, y: F64) -> PagePoint { PagePoint { x, y } }
 
@@ -270,4 +270,80 @@ test "a matrix follows a transform that's no symmetry of its cell" (
   to = cell.to_page(Transform { operation }.apply(near.point()))
   expect is_near(m.a * from.x + m.c * from.y + m.e, to.x)
   expect is_near(m.b * from.x + m.d * from.y + m.f, to.y)
+}
+
+fn numbers(m: PageMatrix) -> Text { "{m.a} {m.b} {m.c} {m.d} {m.e} {m.f}" }
+
+test "a quarter turn lays pm's mirror level" {
+  cell = Cell(80.0, 60.0).turned()
+  expect cell.to_page(Point(1, 0)) == at(0.0, 80.0)
+  mirror = Transform { operation: Operation { xx: -1, yy: 1 } }
+  expect numbers(cell.matrix(mirror)) == "1 0 0 -1 0 0"
+}
+
+// A cell of each kind, at an everyday size.
+fn everyday_cells() -> List<Cell> { [Cell(30.0, 50.0, 70.0), Cell(40.0, 40.0)] }
+
+test "each turn takes (x, y) to (-y, x), and four give back the cell" (near: Near) {
+  for cell in everyday_cells() {
+    for times in 1..=4 {
+      before = turned(cell, times - 1).to_page(near.point())
+      expect turned(cell, times).to_page(near.point()) == at(-before.y, before.x)
+      expect (turned(cell, times) == cell) == (times == 4)
+    }
+  }
+}
+
+test "turned or not, snaps, matrices and windows agree with places" (
+  operation: Operation,
+  near: Near,
+  slide: i8,
+) {
+  transform = Transform { operation, column: slide, row: 3 }
+  for unturned in everyday_cells() {
+    for times in 0..4 {
+      cell = turned(unturned, times)
+      from = cell.to_page(near.point())
+      expect cell.snap(from, over: 84_000) == near.point()
+
+      m = cell.matrix(transform)
+      to = cell.to_page(transform.apply(near.point()))
+      expect is_near(m.a * from.x + m.c * from.y + m.e, to.x)
+      expect is_near(m.b * from.x + m.d * from.y + m.f, to.y)
+
+      expect_kept_on_corners(cell, near, slide, 3)
+      beside = cell.window(at(from.x + 0.001, from.y - 50.0), at(from.x + 99.0, from.y + 50.0))
+      expect not beside.meets(Shape.dot(near.point()))
+    }
+  }
+}
+
+test "in any cell, a viewport that turns with it keeps its window" (seed: u64) {
+  var rng = random.new(seed)
+  var cell = random_cell(edit rng)
+  var corner = cell.to_page(random_point(edit rng))
+  var opposite = random_opposite(edit rng, cell, corner)
+  window = cell.window(corner, opposite)
+  for _ in 0..3 {
+    cell = cell.turned()
+    corner = at(-corner.y, corner.x)
+    opposite = at(-opposite.y, opposite.x)
+    expect cell.window(corner, opposite) == window
+  }
+}
+
+test "in any turned cell, a matrix is rigid, and nothing that's exact changes" (
+  seed: u64,
+  near: Near,
+) {
+  var rng = random.new(seed)
+  (dot, window) = (Shape.dot(near.point()), Shape.box(0, 0, 2, 1))
+  for group in Group.all {
+    before = Pattern(group, suited(random_cell(edit rng), group))
+    after = Pattern(group, turned(before.cell, 1 + rng.below(3)))
+    expect_rigid(after)
+    expect after.operations == before.operations
+    expect after.fold(near.point()) == before.fold(near.point())
+    expect after.copies(dot, window) == before.copies(dot, window)
+  }
 }

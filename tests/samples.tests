@@ -47,3 +47,7 @@ pub fn shape_of(figure: Figure, over: Int) -> Shape {
   points = figure.dots.map(dot => Point(dot.x, dot.y, over))
   if figure.is_filled { Shape.polygon(points) } else { Shape.stroke(points) }
 }
+
+pub fn turned(cell: Cell, times: Int) -> Cell {
+  if times == 0 { cell } else { turned(cell.turned(), times - 1) }
+}
