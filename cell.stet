@@ -1,20 +1,23 @@
 // The parallelogram that a pattern repeats.
 
-part page
+part page, repeat_page
 
 import ./group { Lattice }
 import ./point { Point }
 import ./problem { Problem }
+import ./repeat { Repeat, check_size, offset_of }
 import ./shape { Shape }
-import ./transform { Metric, Transform }
+import ./transform { Metric, Slide, Transform }
 
 internal type QuarterTurns = Int where 0 <= it <= 3
 
-// The lengths of the first and second sides, in any unit, and the angle between them.
+// The lengths of the first and second sides, in any unit, and the angle between them. In a cell
+// that's given by its width and height, those three are rounded, and decide nothing.
 pub type Cell {
   pub readonly a: F64,
   pub readonly b: F64,
   pub readonly degrees: F64,
+  internal readonly repeat: Repeat? = none,
   internal readonly turns: QuarterTurns = 0,
 }
 
@@ -32,11 +35,44 @@ pub fn Cell.new(a: F64, b: F64, degrees: F64 = 90.0) -> Cell fails Problem {
   Cell { a, b, degrees }
 }
 
+// Returns the cell whose sides are (width, f * height) and (0, height), where f is numerator /
+// over.
+pub fn Cell.drop(width: F64, height: F64, numerator: Int, over: Int) -> Cell fails Problem {
+  check_size(width, height)
+  offset = offset_of(numerator, over)
+  if numerator == 0 { return Cell(width, height) }
+
+  f = F64(offset.numerator) / F64(offset.denominator)
+  Cell {
+    a: width.hypot(f * height),
+    b: height,
+    degrees: (width / height).atan2(f).to_degrees(),
+    repeat: Repeat { width, height, layout: :drop(offset) },
+  }
+}
+
+// Returns the cell whose sides are (width, 0) and (f * width, height), where f is numerator / over.
+pub fn Cell.brick(width: F64, height: F64, numerator: Int, over: Int) -> Cell fails Problem {
+  check_size(width, height)
+  offset = offset_of(numerator, over)
+  if numerator == 0 { return Cell(width, height) }
+
+  f = F64(offset.numerator) / F64(offset.denominator)
+  Cell {
+    a: width,
+    b: height.hypot(f * width),
+    degrees: (height / width).atan2(f).to_degrees(),
+    repeat: Repeat { width, height, layout: :brick(offset) },
+  }
+}
+
 // Returns the cell after a quarter turn on the page, which takes the place (x, y) to (-y, x).
 pub fn Cell.turned(self) -> Cell { Cell { ..self, turns: (@turns + 1) % 4 } }
 
 // There's no tolerance, because in a cell that's nearly right every turn would skew the motif.
 pub fn Cell.suits(self, lattice: Lattice) -> Bool {
+  if @repeat is not none { return lattice == :oblique }
+
   match lattice {
     :oblique => true
     :rectangular => @degrees == 90.0
@@ -49,6 +85,8 @@ pub fn Cell.suits(self, lattice: Lattice) -> Bool {
 // Whether the metric agrees with all that's known exactly of the cell's own, in which aa is a², bb
 // is b², and ab is 2 * a * b * cos(degrees).
 pub spec fn Cell.may_have(self, metric: Metric) -> Bool {
+  if @repeat is not none { return true }
+
   (if @a == @b { metric.aa == metric.bb })
     and (if @degrees == 90.0 { metric.ab == 0 })
     and (if @a == @b and @degrees == 60.0 { metric.ab == metric.aa })

@@ -1,9 +1,10 @@
 // Between fractions of the cell and the page that an editor draws on. Nothing else in the package
 // rounds.
 //
-// The page has the cell's units and origin. Before any quarter turns, the cell's first side lies
-// along the x axis, and its second is turned from that toward the y axis. Only the public calls
-// know of those turns, and their helpers work on the page as it was before them.
+// The page has the cell's units and origin. Before any quarter turns, a cell that's given by its
+// sides and angle has the first along the x axis, and the second turned from that toward the y
+// axis. Only the public calls know of quarter turns, and their helpers work on the page as it was
+// before.
 
 part of cell
 
@@ -16,6 +17,10 @@ pub data PageMatrix { a: F64, b: F64, c: F64, d: F64, e: F64, f: F64 }
 const window_steps = 1 << 20
 
 pub fn Cell.to_page(self, point: Point) -> PagePoint {
+  if @repeat is some(repeat) {
+    return place_in(repeat, point.x, point.y, point.denominator()).turned(@turns)
+  }
+
   denominator = F64(point.denominator())
   @place(F64(point.x) / denominator, F64(point.y) / denominator).turned(@turns)
 }
@@ -41,6 +46,8 @@ pub fn Cell.matrix(self, transform: Transform) -> PageMatrix {
 }
 
 fn Cell.unturned_matrix(self, transform: Transform) -> PageMatrix {
+  if @repeat is some(repeat) { return matrix_in(repeat, transform) }
+
   o = transform.operation
   origin = @place(
     F64(transform.column) + F64(o.halves_x) / 2.0,
@@ -82,6 +89,8 @@ pub fn Cell.window(self, corner: PagePoint, opposite: PagePoint) -> Shape fails 
 
 // Returns a point of the window's grid that's just past the place, in the directions of the signs.
 fn Cell.just_beyond(self, place: PagePoint, sign_x: F64, sign_y: F64) -> Point fails Problem {
+  if @repeat is some(repeat) { return just_beyond_in(repeat, place, sign_x, sign_y) }
+
   side = @second_side()
   steps = F64(window_steps)
   rows = place.y / side.y
@@ -104,6 +113,10 @@ fn Cell.place(self, x: F64, y: F64) -> PagePoint {
 }
 
 fn Cell.fractions(self, place: PagePoint) -> (F64, F64) {
+  if @repeat is some(repeat) {
+    return fractions_in(repeat, place.x / repeat.width, place.y / repeat.height)
+  }
+
   side = @second_side()
   y = place.y / side.y
   ((place.x - y * side.x) / @a, y)

@@ -11,6 +11,11 @@ pub type Problem =
   | empty_shape
   | too_many_tries(Size)
   | not_finite
+  | impossible_width
+  | impossible_height
+  | fraction_over_zero
+  | fraction_out_of_range
+  | fraction_too_fine
 
 pub Problem is Shown {
   fn text(self) -> Text {
@@ -24,6 +29,11 @@ pub Problem is Shown {
       :empty_shape => "a shape needs at least one point"
       :too_many_tries(limit) => "the motif has more than {limit} placements to try (max_tries)"
       :not_finite => "a place on the page has to be finite"
+      :impossible_width => "a cell's width has to be finite and above 0"
+      :impossible_height => "a cell's height has to be finite and above 0"
+      :fraction_over_zero => "a drop's or a brick's denominator can't be 0"
+      :fraction_out_of_range => "a drop's or a brick's fraction has to be at least 0 and below 1"
+      :fraction_too_fine => "a drop's or a brick's denominator can be at most 1,000 in lowest terms"
     }
   }
 }

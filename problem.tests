@@ -9,3 +9,13 @@ test message {
   :too_many_tries(17)   => "the motif has more than 17 placements to try (max_tries)"
   :not_finite           => "a place on the page has to be finite"
 }
+
+test "a refused width, height or fraction says what's wrong" {
+  expect message(:impossible_width) == "a cell's width has to be finite and above 0"
+  expect message(:impossible_height) == "a cell's height has to be finite and above 0"
+  expect message(:fraction_over_zero) == "a drop's or a brick's denominator can't be 0"
+  expect message(:fraction_out_of_range)
+    == "a drop's or a brick's fraction has to be at least 0 and below 1"
+  expect message(:fraction_too_fine)
+    == "a drop's or a brick's denominator can be at most 1,000 in lowest terms"
+}

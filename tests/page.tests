@@ -282,7 +282,14 @@ test "a quarter turn lays pm's mirror level" {
 }
 
 // A cell of each kind, at an everyday size.
-fn everyday_cells() -> List<Cell> { [Cell(30.0, 50.0, 70.0), Cell(40.0, 40.0)] }
+fn everyday_cells() -> List<Cell> {
+  [
+    Cell(30.0, 50.0, 70.0),
+    Cell(40.0, 40.0),
+    Cell.drop(60.0, 80.0, 2, over: 7),
+    Cell.brick(90.0, 30.0, 999, over: 1000),
+  ]
+}
 
 test "each turn takes (x, y) to (-y, x), and four give back the cell" (near: Near) {
   for cell in everyday_cells() {
@@ -345,5 +352,68 @@ test "in any turned cell, a matrix is rigid, and nothing that's exact changes" (
     expect after.operations == before.operations
     expect after.fold(near.point()) == before.fold(near.point())
     expect after.copies(dot, window) == before.copies(dot, window)
+  }
+}
+
+test "a half-drop on the page" {
+  cell = Cell.drop(60.0, 80.0, 1, over: 2)
+  expect cell.to_page(Point(1, 0)) == at(60.0, 40.0)
+  expect cell.to_page(Point(0, 1)) == at(0.0, 80.0)
+  expect cell.snap(at(90.0, 100.0), over: 12) == Point(3, 1, over: 2)
+  expect dots_in_view(cell, at(0.0, 0.0), at(240.0, 160.0)) == 13
+}
+
+test "a brick on the page" {
+  cell = Cell.brick(90.0, 30.0, 1, over: 3)
+  expect cell.to_page(Point(1, 0)) == at(90.0, 0.0)
+  expect cell.to_page(Point(0, 1)) == at(30.0, 30.0)
+  expect cell.to_page(Point(-1_000_000_000_000_001, 3_000_000_000_000_003, over: 7)).x == 0.0
+}
+
+fn random_repeat(edit rng: random.Rng, width: F64, height: F64) -> Cell {
+  over = [2, 3, 1000, 2 + rng.below(999)][rng.below(4)]
+  numerator = [1, over - 1, 1 + rng.below(over - 1)][rng.below(3)]
+  match rng.below(2) {
+    0 => Cell.drop(width, height, numerator, over)
+    else => Cell.brick(width, height, numerator, over)
+  }
+}
+
+// A width and a height may differ by more than a float can hold.
+fn random_length(edit rng: random.Rng) -> F64 {
+  (1.0 + rng.float()) * 10.0.powi(rng.below(561) - 280)
+}
+
+test "in any repeat, a window covers its viewport, and two millionths more at most" (seed: u64) {
+  var rng = random.new(seed)
+  for _ in 0..200 {
+    (width, height) = (random_length(edit rng), random_length(edit rng))
+    cell = random_repeat(edit rng, width, height)
+    point = random_point(edit rng)
+    corner = cell.to_page(point)
+    expect cell.snap(corner, over: 7) == point
+
+    opposite = random_opposite(edit rng, Cell(width, height), corner)
+    window = cell.window(corner, opposite)
+    expect window.meets(Shape.dot(point))
+
+    slack = 2e-6 + 1e-14 * (corner.x.abs() / width + corner.y.abs() / height)
+    for place in window.points.map(each => cell.to_page(each)) {
+      expect min((place.x - corner.x).abs(), (place.x - opposite.x).abs()) <= slack * width
+      expect min((place.y - corner.y).abs(), (place.y - opposite.y).abs()) <= slack * height
+      expect not (min(corner.x, opposite.x) <= place.x <= max(corner.x, opposite.x))
+      expect not (min(corner.y, opposite.y) <= place.y <= max(corner.y, opposite.y))
+    }
+  }
+}
+
+test "a matrix is rigid at the ends of what a repeat accepts, turned or not" {
+  lengths = [0.0.nextafter(1.0), 0.1, 3.0, F64.max_value()]
+  (width, height) = (each(lengths), each(lengths))
+  cells = [Cell.drop(width, height, 1, 3), Cell.brick(width, height, 999, 1000)]
+  for cell in cells {
+    for group in Group.all.filter(group => cell.suits(group.lattice)) {
+      for times in 0..4 { expect_rigid(Pattern(group, turned(cell, times))) }
+    }
   }
 }

@@ -1,0 +1,46 @@
+// Cells as textile designers give them, by an upright width and height.
+
+import ./fraction { Fraction }
+import ./problem { Problem }
+
+pub const max_denominator = 1000
+
+// How far each column drops, or each row of bricks slides.
+pub type Offset = Fraction where it.denominator <= max_denominator
+
+pub type Layout = drop(Offset) | brick(Offset)
+pub data Repeat { width: F64, height: F64, layout: Layout }
+
+internal fn check_size(width: F64, height: F64) fails Problem {
+  if not (width > 0.0 and width.is_finite()) { fail Problem.impossible_width }
+  if not (height > 0.0 and height.is_finite()) { fail Problem.impossible_height }
+}
+
+internal fn offset_of(numerator: Int, over: Int) -> Offset fails Problem {
+  if over == 0 { fail Problem.fraction_over_zero }
+
+  (top, bottom) = (i128(numerator) * over.sign(), i128(over) * over.sign())
+  if not (0 <= top < bottom) { fail Problem.fraction_out_of_range }
+  Offset.of(Fraction(top, bottom)) else fail Problem.fraction_too_fine
+}
+
+pub type Small = Int where -max_denominator <= it <= max_denominator
+
+// The cell's exact shape. The point (x, y) is (xx * x + xy * y) / over widths along the page's x
+// axis, and (yx * x + yy * y) / over heights along its y axis.
+internal data Sides { xx: Small, xy: Small, yx: Small, yy: Small, over: Small }
+
+internal fn Layout.sides(self) -> Sides {
+  match self {
+    :drop(offset) => {
+      over = Int(offset.denominator)
+      Sides { xx: over, xy: 0, yx: Int(offset.numerator), yy: over, over }
+    }
+    :brick(offset) => {
+      over = Int(offset.denominator)
+      Sides { xx: over, xy: Int(offset.numerator), yx: 0, yy: over, over }
+    }
+  }
+}
+
+internal fn Sides.determinant(self) -> Int { @xx * @yy - @xy * @yx }
