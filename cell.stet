@@ -66,12 +66,28 @@ pub fn Cell.brick(width: F64, height: F64, numerator: Int, over: Int) -> Cell fa
   }
 }
 
+// Returns the cell whose sides are (width / 2, height / 2) and (-width / 2, height / 2). The
+// mirrors of cm and cmm are on its diagonals, and so are upright.
+pub fn Cell.diamond(width: F64, height: F64) -> Cell fails Problem {
+  check_size(width, height)
+
+  // Scaling by a power of two keeps a tiny side from rounding to 0, and a huge one finite.
+  (_, power) = max(width, height).frexp()
+  side = width.ldexp(-power).hypot(height.ldexp(-power)).ldexp(power - 1)
+  Cell {
+    a: side,
+    b: side,
+    degrees: 2.0 * width.atan2(height).to_degrees(),
+    repeat: Repeat { width, height, layout: :diamond },
+  }
+}
+
 // Returns the cell after a quarter turn on the page, which takes the place (x, y) to (-y, x).
 pub fn Cell.turned(self) -> Cell { Cell { ..self, turns: (@turns + 1) % 4 } }
 
 // There's no tolerance, because in a cell that's nearly right every turn would skew the motif.
 pub fn Cell.suits(self, lattice: Lattice) -> Bool {
-  if @repeat is not none { return lattice == :oblique }
+  if @repeat is some(repeat) { return repeat.suits(lattice) }
 
   match lattice {
     :oblique => true
@@ -85,7 +101,10 @@ pub fn Cell.suits(self, lattice: Lattice) -> Bool {
 // Whether the metric agrees with all that's known exactly of the cell's own, in which aa is a², bb
 // is b², and ab is 2 * a * b * cos(degrees).
 pub spec fn Cell.may_have(self, metric: Metric) -> Bool {
-  if @repeat is not none { return true }
+  if @repeat is some(repeat) {
+    if repeat.layout is not :diamond { return true }
+    return metric.aa == metric.bb and if repeat.width == repeat.height { metric.ab == 0 }
+  }
 
   (if @a == @b { metric.aa == metric.bb })
     and (if @degrees == 90.0 { metric.ab == 0 })

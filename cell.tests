@@ -21,6 +21,8 @@ test "a width and a height have to be finite and above 0" {
   (is_drop, numerator) = (each(true, false), each(0, 1))
   expect staggered(is_drop, bad, 1.0, numerator, 2) fails :impossible_width
   expect staggered(is_drop, 1.0, bad, numerator, 2) fails :impossible_height
+  expect Cell.diamond(bad, 1.0) fails :impossible_width
+  expect Cell.diamond(1.0, bad) fails :impossible_height
 }
 
 test "a fraction has to be from 0 to below 1, with a denominator of at most 1,000" {
@@ -75,4 +77,18 @@ test "a drop and a brick report their sides and angle, in any unit" {
     5.0 * unit,
     36.86989764584402,
   )
+}
+
+test "a diamond is a square only if its width is exactly its height, and is never hexagonal" {
+  square = lattices(Cell(50.0, 50.0))
+  expect lattices(Cell.diamond(50.0, 50.0)) == square
+  expect lattices(Cell.brick(50.0, 50.0, 0, over: 1)) == square
+  height = each(2.0, 1.0000000000000002, 3.0.sqrt(), 3.0.sqrt().nextafter(2.0), 1.0 / 3.0.sqrt())
+  expect lattices(Cell.diamond(1.0, height)) == [:oblique, :rhombic]
+}
+
+test "a diamond reports its sides and angle, in any unit" {
+  unit = each(0.0.nextafter(1.0), 1.0, 2e307)
+  expect_measures(Cell.diamond(6.0 * unit, 8.0 * unit), 5.0 * unit, 5.0 * unit, 73.73979529168804)
+  expect_measures(Cell.diamond(unit, unit), 0.5.sqrt() * unit, 0.5.sqrt() * unit, 90.0)
 }

@@ -57,6 +57,14 @@ test "an angle can't be off by the least amount" {
   )
 }
 
+test "a group is matched with a repeat's exact shape" {
+  expect Pattern(:p4m, Cell.diamond(50.0, 50.0)) succeeds
+  expect Pattern(:p4m, Cell.brick(50.0, 50.0, 0, over: 1)) succeeds
+  expect Pattern(:p4m, Cell.diamond(1.0, 1.0000000000000002)) fails :unsuitable_cell(:p4m)
+  expect Pattern(:cm, Cell.drop(4.0, 5.0, 3, over: 5)) fails :unsuitable_cell(:cm)
+  expect Pattern(:pm, Cell.drop(60.0, 80.0, 1, over: 2)) fails :unsuitable_cell(:pm)
+}
+
 test "a refusal says what the group needs" {
   expect Pattern(:p4g, Cell(2.0, 3.0)) fails :unsuitable_cell(:p4g)
   expect "{Problem.unsuitable_cell(:p4g)}" == "p4g needs a cell with equal sides and a right angle"

@@ -1,6 +1,7 @@
 // Cells as textile designers give them, by an upright width and height.
 
 import ./fraction { Fraction }
+import ./group { Lattice }
 import ./problem { Problem }
 
 pub const max_denominator = 1000
@@ -8,7 +9,7 @@ pub const max_denominator = 1000
 // How far each column drops, or each row of bricks slides.
 pub type Offset = Fraction where it.denominator <= max_denominator
 
-pub type Layout = drop(Offset) | brick(Offset)
+pub type Layout = drop(Offset) | brick(Offset) | diamond
 pub data Repeat { width: F64, height: F64, layout: Layout }
 
 internal fn check_size(width: F64, height: F64) fails Problem {
@@ -22,6 +23,15 @@ internal fn offset_of(numerator: Int, over: Int) -> Offset fails Problem {
   (top, bottom) = (i128(numerator) * over.sign(), i128(over) * over.sign())
   if not (0 <= top < bottom) { fail Problem.fraction_out_of_range }
   Offset.of(Fraction(top, bottom)) else fail Problem.fraction_too_fine
+}
+
+internal fn Repeat.suits(self, lattice: Lattice) -> Bool {
+  match lattice {
+    :oblique => true
+    :rhombic => @layout is :diamond
+    :rectangular | :square => @layout is :diamond and @width == @height
+    :hexagonal => false
+  }
 }
 
 pub type Small = Int where -max_denominator <= it <= max_denominator
@@ -40,6 +50,7 @@ internal fn Layout.sides(self) -> Sides {
       over = Int(offset.denominator)
       Sides { xx: over, xy: Int(offset.numerator), yx: 0, yy: over, over }
     }
+    :diamond => Sides { xx: 1, xy: -1, yx: 1, yy: 1, over: 2 }
   }
 }
 

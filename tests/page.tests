@@ -288,6 +288,7 @@ fn everyday_cells() -> List<Cell> {
     Cell(40.0, 40.0),
     Cell.drop(60.0, 80.0, 2, over: 7),
     Cell.brick(90.0, 30.0, 999, over: 1000),
+    Cell.diamond(60.0, 100.0),
   ]
 }
 
@@ -370,12 +371,22 @@ test "a brick on the page" {
   expect cell.to_page(Point(-1_000_000_000_000_001, 3_000_000_000_000_003, over: 7)).x == 0.0
 }
 
+test "a diamond's mirror is upright" {
+  cell = Cell.diamond(60.0, 100.0)
+  expect cell.to_page(Point(1, 0)) == at(30.0, 50.0)
+  expect cell.to_page(Point(0, 1)) == at(-30.0, 50.0)
+  mirror = Transform { operation: Operation { xy: 1, yx: 1 } }
+  expect Pattern(:cm, cell).has(mirror)
+  expect numbers(cell.matrix(mirror)) == "-1 0 0 1 0 0"
+}
+
 fn random_repeat(edit rng: random.Rng, width: F64, height: F64) -> Cell {
   over = [2, 3, 1000, 2 + rng.below(999)][rng.below(4)]
   numerator = [1, over - 1, 1 + rng.below(over - 1)][rng.below(3)]
-  match rng.below(2) {
+  match rng.below(3) {
     0 => Cell.drop(width, height, numerator, over)
-    else => Cell.brick(width, height, numerator, over)
+    1 => Cell.brick(width, height, numerator, over)
+    else => Cell.diamond(width, height)
   }
 }
 
@@ -410,7 +421,11 @@ test "in any repeat, a window covers its viewport, and two millionths more at mo
 test "a matrix is rigid at the ends of what a repeat accepts, turned or not" {
   lengths = [0.0.nextafter(1.0), 0.1, 3.0, F64.max_value()]
   (width, height) = (each(lengths), each(lengths))
-  cells = [Cell.drop(width, height, 1, 3), Cell.brick(width, height, 999, 1000)]
+  cells = [
+    Cell.drop(width, height, 1, 3),
+    Cell.brick(width, height, 999, 1000),
+    Cell.diamond(width, height),
+  ]
   for cell in cells {
     for group in Group.all.filter(group => cell.suits(group.lattice)) {
       for times in 0..4 { expect_rigid(Pattern(group, turned(cell, times))) }
