@@ -16,6 +16,7 @@ pub type Problem =
   | fraction_over_zero
   | fraction_out_of_range
   | fraction_too_fine
+  | no_tile
 
 pub Problem is Shown {
   fn text(self) -> Text {
@@ -34,6 +35,7 @@ pub Problem is Shown {
       :fraction_over_zero => "a drop's or a brick's denominator can't be 0"
       :fraction_out_of_range => "a drop's or a brick's fraction has to be at least 0 and below 1"
       :fraction_too_fine => "a drop's or a brick's denominator can be at most 1,000 in lowest terms"
+      :no_tile => "this cell has no upright tile, so use a drop, a brick or a diamond"
     }
   }
 }

@@ -12,6 +12,7 @@ import ./plane
 import ./point
 import ./problem
 import ./shape
+import ./tile
 import ./transform
 
 pub type Cell = cell.Cell
@@ -29,6 +30,7 @@ pub type Pattern = pattern.Pattern
 pub type Point = point.Point
 pub type Problem = problem.Problem
 pub type Shape = shape.Shape
+pub type Tile = tile.Tile
 pub type Transform = transform.Transform
 
 // These are only for claims.

@@ -51,3 +51,20 @@ pub fn shape_of(figure: Figure, over: Int) -> Shape {
 pub fn turned(cell: Cell, times: Int) -> Cell {
   if times == 0 { cell } else { turned(cell.turned(), times - 1) }
 }
+
+// Each kind of cell that has a tile, after each number of turns.
+pub fn tiled_cells() -> List<Cell> {
+  cells = [
+    Cell(80.0, 60.0),
+    Cell(50.0, 50.0),
+    Cell(40.0, 40.0, 60.0),
+    Cell(40.0, 40.0, 120.0),
+    Cell.drop(60.0, 80.0, 1, over: 2),
+    Cell.drop(60.0, 80.0, 6, over: 10),
+    Cell.brick(90.0, 30.0, 5, over: 6),
+    Cell.diamond(60.0, 100.0),
+    Cell.diamond(50.0, 50.0),
+  ]
+
+  cells.flat_map(cell => List.filled_by(4, times => turned(cell, times)))
+}

@@ -1,0 +1,87 @@
+// The upright rectangle that a printer repeats without a seam.
+
+import ./cell { Cell, QuarterTurns }
+import ./point { Point }
+import ./problem { Problem }
+import ./repeat { Small }
+import ./shape { Shape }
+
+// A slide by whole cells.
+pub data Step { columns: Small, rows: Small }
+
+// A tile's two sides, which run along the page's x and y axes.
+pub data Frame { along_x: Step, along_y: Step }
+
+// The smallest upright rectangle whose sides are slides by whole cells. It runs from the origin
+// toward positive x and y on the page.
+pub type Tile {
+  pub readonly width: F64,
+  pub readonly height: F64,
+  pub readonly area: Int,  // In cells.
+  // An exact window, with no margin. Its corners are the origin, the one along the page's x axis,
+  // the far one, and the one along the y axis.
+  pub readonly outline: Shape,
+  internal readonly frame: Frame,
+}
+
+pub Tile is Equal
+
+pub fn Tile.new(cell: Cell) -> Tile fails Problem {
+  unturned = unturned_frame(cell) else fail Problem.no_tile
+  frame = unturned.turned(cell.turns)
+  (x, y) = (frame.along_x, frame.along_y)
+  corners = [
+    Point(0, 0),
+    Point(x.columns, x.rows),
+    Point(x.columns + y.columns, x.rows + y.rows),
+    Point(y.columns, y.rows),
+  ]
+
+  Tile {
+    width: cell.to_page(corners[1]).x,
+    height: cell.to_page(corners[3]).y,
+    area: frame.area(),
+    outline: Shape.polygon(corners),
+    frame,
+  }
+}
+
+fn unturned_frame(cell: Cell) -> Frame? {
+  if cell.repeat is some(repeat) {
+    return match repeat.layout {
+      :drop(f) => frame_of((Int(f.denominator), -Int(f.numerator)), (0, 1))
+      :brick(f) => frame_of((1, 0), (-Int(f.numerator), Int(f.denominator)))
+      :diamond => frame_of((1, -1), (1, 1))
+    }
+  }
+
+  if cell.suits(:rectangular) { return frame_of((1, 0), (0, 1)) }
+  if cell.suits(:hexagonal) {
+    return frame_of((1, 0), (if cell.degrees == 60.0 { -1 } else { 1 }, 2))
+  }
+
+  none
+}
+
+fn frame_of(along_x: (Small, Small), along_y: (Small, Small)) -> Frame {
+  Frame {
+    along_x: Step { columns: along_x.0, rows: along_x.1 },
+    along_y: Step { columns: along_y.0, rows: along_y.1 },
+  }
+}
+
+// After a quarter turn, the side that ran along x runs along y, and the other runs against x.
+fn Frame.turned(self, turns: QuarterTurns) -> Frame {
+  match turns {
+    0 => self
+    1 => Frame { along_x: @along_y.reversed(), along_y: @along_x }
+    2 => Frame { along_x: @along_x.reversed(), along_y: @along_y.reversed() }
+    3 => Frame { along_x: @along_y, along_y: @along_x.reversed() }
+  }
+}
+
+fn Step.reversed(self) -> Step { Step { columns: -@columns, rows: -@rows } }
+
+fn Frame.area(self) -> Int {
+  @along_x.columns * @along_y.rows - @along_x.rows * @along_y.columns
+}
