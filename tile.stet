@@ -1,6 +1,7 @@
 // The upright rectangle that a printer repeats without a seam.
 
 import ./cell { Cell, QuarterTurns }
+import ./fraction { Fraction }
 import ./point { Point }
 import ./problem { Problem }
 import ./repeat { Small }
@@ -43,6 +44,25 @@ pub fn Tile.new(cell: Cell) -> Tile fails Problem {
     area: frame.area(),
     outline: Shape.polygon(corners),
     frame,
+  }
+}
+
+// Fractions of a tile's width and of its height.
+pub data TilePlace { x: Fraction, y: Fraction }
+
+pub TilePlace is Shown {
+  fn text(self) -> Text { "({@x}, {@y})" }
+}
+
+// Returns where the point is in the tile, after moving by whole tiles.
+pub fn Tile.place(self, point: Point) -> TilePlace {
+  (x, y) = (@frame.along_x, @frame.along_y)
+  whole = i128(@area) * point.denominator()
+  across = i128(point.x) * y.rows - i128(point.y) * y.columns
+  down = i128(point.y) * x.columns - i128(point.x) * x.rows
+  TilePlace {
+    x: Fraction(across.floor_mod(whole), whole),
+    y: Fraction(down.floor_mod(whole), whole),
   }
 }
 

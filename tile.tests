@@ -1,4 +1,5 @@
-import ./tests/samples { tiled_cells, turned }
+import ./point { max_number }
+import ./tests/samples { Near, tiled_cells, turned }
 
 fn described(cell: Cell) -> Text {
   tile = Tile(cell)
@@ -44,4 +45,32 @@ test "on the page, the outline is the upright rectangle, and no shorter slide is
   upright = slides.filter(slide => slide.x.abs() < 1e-9 and slide.y > 0.0)
   expect level.min_by(slide => slide.x)?.x == tile.width
   expect upright.min_by(slide => slide.y)?.y == tile.height
+}
+
+test "places in a half-drop's tile" {
+  tile = Tile(Cell.drop(60.0, 80.0, 1, over: 2))
+  expect "{tile.place(Point(14, 1, over: 4))}" == "(3/4, 0)"
+  expect "{tile.place(Point(-1, 0, over: 2))}" == "(3/4, 3/4)"
+  expect "{tile.place(Point(2, 0))}" == "(0, 0)"
+}
+
+test "the finest and the farthest points have a place" {
+  tile = Tile(Cell.drop(1.0, 1.0, 999, over: 1000))
+  expect "{tile.place(Point(-1, 0, over: max_number))}"
+    == "(999999999999999999999/1000000000000000000000, 999999999999999999001/1000000000000000000000)"
+  expect "{tile.place(Point(max_number - 1, -max_number, over: 2))}" == "(1999/2000, 1001/2000)"
+}
+
+fn is_whole_tiles_from(fraction: Fraction, tiles: F64) -> Bool {
+  rest = tiles - F64(fraction.numerator) / F64(fraction.denominator)
+  (rest - rest.round()).abs() < 1e-9
+}
+
+test "a point's place is whole tiles from where it is on the page" (near: Near) {
+  for cell in tiled_cells() {
+    tile = Tile(cell)
+    (place, on_page) = (tile.place(near.point()), cell.to_page(near.point()))
+    expect is_whole_tiles_from(place.x, on_page.x / tile.width)
+    expect is_whole_tiles_from(place.y, on_page.y / tile.height)
+  }
 }

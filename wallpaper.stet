@@ -6,6 +6,7 @@ pub module
 must only panic explicitly
 
 import ./cell
+import ./fraction
 import ./group
 import ./pattern
 import ./plane
@@ -17,6 +18,7 @@ import ./transform
 
 pub type Cell = cell.Cell
 pub type Entry = transform.Entry
+pub type Fraction = fraction.Fraction
 pub type Group = group.Group
 pub type Halves = transform.Halves
 pub type Handedness = transform.Handedness
@@ -31,6 +33,7 @@ pub type Point = point.Point
 pub type Problem = problem.Problem
 pub type Shape = shape.Shape
 pub type Tile = tile.Tile
+pub type TilePlace = tile.TilePlace
 pub type Transform = transform.Transform
 
 // These are only for claims.
