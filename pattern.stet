@@ -1,6 +1,6 @@
 // A wallpaper group on a cell that suits it.
 
-part copies, fold, proofs/copies
+part copies, fold, placements, proofs/copies
 
 import ./cell { Cell }
 import ./group { Group, all_keep, generate, has_mirrored_last, is_group, max_operations }
@@ -11,6 +11,7 @@ import ./plane {
 import ./point { Point, max_number }
 import ./problem { Problem }
 import ./shape { Shape }
+import ./tile { Tile }
 import ./transform { Handedness, Metric, Operation, Transform, identity }
 
 pub type Pattern {

@@ -2,10 +2,13 @@
 
 import ./cell { Cell, QuarterTurns }
 import ./fraction { Fraction }
-import ./point { Point }
+import ./point { Point, max_number }
 import ./problem { Problem }
-import ./repeat { Small }
+import ./repeat { Small, max_denominator }
 import ./shape { Shape }
+
+// No corner of a tile is more cells than this from the origin.
+const max_reach = 2 * max_denominator
 
 // A slide by whole cells.
 pub data Step { columns: Small, rows: Small }
@@ -56,14 +59,21 @@ pub TilePlace is Shown {
 
 // Returns where the point is in the tile, after moving by whole tiles.
 pub fn Tile.place(self, point: Point) -> TilePlace {
-  (x, y) = (@frame.along_x, @frame.along_y)
+  (across, down) = @frame.measure(point.x, point.y)
   whole = i128(@area) * point.denominator()
-  across = i128(point.x) * y.rows - i128(point.y) * y.columns
-  down = i128(point.y) * x.columns - i128(point.x) * x.rows
   TilePlace {
     x: Fraction(across.floor_mod(whole), whole),
     y: Fraction(down.floor_mod(whole), whole),
   }
+}
+
+// Whether a slide by whole cells puts the point in the tile, and not on either far edge.
+internal fn Tile.has_slid(self, point: Point, column: Int, row: Int) -> Bool {
+  require -max_reach <= column <= max_reach, -max_reach <= row <= max_reach
+
+  over = i128(point.denominator())
+  (across, down) = @frame.measure(point.x + column * over, point.y + row * over)
+  0 <= across < @area * over and 0 <= down < @area * over
 }
 
 fn unturned_frame(cell: Cell) -> Frame? {
@@ -104,4 +114,13 @@ fn Step.reversed(self) -> Step { Step { columns: -@columns, rows: -@rows } }
 
 fn Frame.area(self) -> Int {
   @along_x.columns * @along_y.rows - @along_x.rows * @along_y.columns
+}
+
+// A point's numerator, after a slide across a tile.
+type Slid = i128 where -max_slid <= it <= max_slid
+const max_slid = i128(max_reach + 1) * max_number
+
+// Returns how many widths and heights of the tile make (x, y), each multiplied by the area.
+fn Frame.measure(self, x: Slid, y: Slid) -> (i128, i128) {
+  (x * @along_y.rows - y * @along_y.columns, y * @along_x.columns - x * @along_x.rows)
 }
