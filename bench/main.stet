@@ -29,6 +29,17 @@ fn time_copies(pattern: Pattern, points: Int, side: Int) {
   )
 }
 
+// This drop has the tile with the largest bounds.
+fn time_placements() {
+  pattern = Pattern(:p2, Cell.drop(1.0, 1.0, 999, over: 1000))
+  motif = spiral(200)
+  start = Clock.monotonic()
+  count = pattern.placements(motif).size
+  Console.print(
+    "200 points at a drop of 999/1000: {count} placements in {Clock.monotonic() - start}"
+  )
+}
+
 fn main() {
   pattern = Pattern(:p6m, Cell(1.0, 1.0, degrees: 120.0))
 
@@ -45,4 +56,5 @@ fn main() {
   time_copies(pattern, 200, 10)
   time_copies(pattern, 1000, 100)
   time_copies(pattern, 10, 1000)
+  time_placements()
 }

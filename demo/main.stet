@@ -1,9 +1,9 @@
 // Prints an SVG sample sheet, on which each of the seventeen groups repeats one sprig. The mirrored
-// copies are red.
+// copies are red. The last swatch is an upright damask, with its tile outlined.
 
 import markup
 
-import wallpaper { Cell, Group, PagePoint, Pattern, Shape }
+import wallpaper { Cell, Group, PagePoint, Pattern, Shape, Tile }
 
 const swatch_size = 240
 const swatch_pitch = 270
@@ -46,31 +46,51 @@ fn cell_for(group: Group) -> Cell {
 }
 
 fn swatch(group: Group) -> Html {
-  cell = cell_for(group)
+  framed(Int(group), group.name, sprigs(group, cell_for(group)))
+}
+
+// On a diamond, cm's mirrors are upright.
+fn damask() -> Html {
+  cell = Cell.diamond(96.0, 64.0)
+  points = points_of(Tile(cell).outline, cell)
+  var drawing = sprigs(:cm, cell)
+  drawing.push("<polygon points='{points}' fill='none' stroke='black'/>\n")
+  framed(Group.all.size, "cm damask, and its tile", drawing)
+}
+
+fn sprigs(group: Group, cell: Cell) -> List<Html> {
   motif = Shape.polygon(sprig.map(((x, y)) => cell.snap(PagePoint { x, y }, over: 12_000)))
   far_corner = PagePoint { x: F64(swatch_size), y: F64(swatch_size) }
   window = cell.window(PagePoint { x: 0.0, y: 0.0 }, far_corner)
 
   var copies = List<Html>()
   for listed in Pattern(group, cell).copies(motif, window) {
-    corners = motif.moved(listed.transform).points.map(point => cell.to_page(point))
-    points = corners.map(corner => "{corner.x.to_fixed(1)},{corner.y.to_fixed(1)}").join(" ")
+    points = points_of(motif.moved(listed.transform), cell)
     color = if listed.handedness == :same { "#24476b" } else { "#c4512f" }
     copies.push("<polygon points='{points}' fill='{color}'/>\n")
   }
 
-  left = 30 + Int(group) % swatches_in_a_row * swatch_pitch
-  top = 40 + Int(group) / swatches_in_a_row * (swatch_pitch + 10)
+  copies
+}
+
+fn points_of(shape: Shape, cell: Cell) -> Text {
+  corners = shape.points.map(point => cell.to_page(point))
+  corners.map(corner => "{corner.x.to_fixed(1)},{corner.y.to_fixed(1)}").join(" ")
+}
+
+fn framed(position: Int, title: Str, drawing: [Html]) -> Html {
+  left = 30 + position % swatches_in_a_row * swatch_pitch
+  top = 40 + position / swatches_in_a_row * (swatch_pitch + 10)
   """
-    <text x="{left}" y="{top - 8}">{group.name}</text>
+    <text x="{left}" y="{top - 8}">{title}</text>
     <svg x="{left}" y="{top}" width="{swatch_size}" height="{swatch_size}">
     <rect width="100%" height="100%" fill="#f4ecdc"/>
-    {copies}</svg>
+    {drawing}</svg>
     """
 }
 
 fn main() {
-  swatches = Group.all.map(swatch)
+  swatches = Group.all.map(swatch) + [damask()]
   sheet: Html = """
     <svg xmlns="http://www.w3.org/2000/svg" viewBox="0 0 1650 870" font-family="sans-serif" font-size="18">
     {swatches}</svg>
