@@ -5,7 +5,7 @@ part page, repeat_page
 import ./group { Lattice }
 import ./point { Point }
 import ./problem { Problem }
-import ./repeat { Repeat, check_size, offset_of }
+import ./repeat { Repeat, check_size, is_length, is_offset, offset_of }
 import ./shape { Shape }
 import ./transform { Metric, Slide, Transform }
 
@@ -27,7 +27,7 @@ pub fn Cell.new(a: F64, b: F64, degrees: F64 = 90.0) -> Cell fails Problem {
   claim succeeds
     == (0.0 < a < F64.infinity() and 0.0 < b < F64.infinity() and 0.0 < degrees < 180.0)
   claim if succeeds {
-    result.a == a and result.b == b and result.degrees == degrees
+    result.a == a and result.b == b and result.degrees == degrees and result.repeat is none
   }
 
   has_area = a > 0.0 and b > 0.0 and 0.0 < degrees < 180.0
@@ -38,6 +38,12 @@ pub fn Cell.new(a: F64, b: F64, degrees: F64 = 90.0) -> Cell fails Problem {
 // Returns the cell whose sides are (width, f * height) and (0, height), where f is numerator /
 // over.
 pub fn Cell.drop(width: F64, height: F64, numerator: Int, over: Int) -> Cell fails Problem {
+  claim succeeds == (is_length(width) and is_length(height) and is_offset(numerator, over))
+  claim if succeeds and numerator == 0 { Cell(width, height) returns plain and result == plain }
+  claim if succeeds and numerator != 0 {
+    result.repeat?.layout is some(:drop(f)) and f.is_equal_to(numerator, over)
+  }
+
   check_size(width, height)
   offset = offset_of(numerator, over)
   if numerator == 0 { return Cell(width, height) }
@@ -53,6 +59,12 @@ pub fn Cell.drop(width: F64, height: F64, numerator: Int, over: Int) -> Cell fai
 
 // Returns the cell whose sides are (width, 0) and (f * width, height), where f is numerator / over.
 pub fn Cell.brick(width: F64, height: F64, numerator: Int, over: Int) -> Cell fails Problem {
+  claim succeeds == (is_length(width) and is_length(height) and is_offset(numerator, over))
+  claim if succeeds and numerator == 0 { Cell(width, height) returns plain and result == plain }
+  claim if succeeds and numerator != 0 {
+    result.repeat?.layout is some(:brick(f)) and f.is_equal_to(numerator, over)
+  }
+
   check_size(width, height)
   offset = offset_of(numerator, over)
   if numerator == 0 { return Cell(width, height) }
@@ -69,6 +81,9 @@ pub fn Cell.brick(width: F64, height: F64, numerator: Int, over: Int) -> Cell fa
 // Returns the cell whose sides are (width / 2, height / 2) and (-width / 2, height / 2). The
 // mirrors of cm and cmm are on its diagonals, and so are upright.
 pub fn Cell.diamond(width: F64, height: F64) -> Cell fails Problem {
+  claim succeeds == (is_length(width) and is_length(height))
+  claim if succeeds { result.repeat == Repeat { width, height, layout: :diamond } }
+
   check_size(width, height)
 
   // Scaling by a power of two keeps a tiny side from rounding to 0, and a huge one finite.

@@ -8,8 +8,17 @@ import ./transform { Operation, Transform, identity }
 
 // A cell is accepted exactly when it has the shape in the README's table, with no tolerance.
 pub proof fn cells_are_matched_exactly(group: Group, cell: Cell) {
-  spec has_equal_sides = cell.a == cell.b
-  spec has_right_angle = cell.degrees == 90.0
+  spec has_equal_sides = if cell.repeat is some(r) {
+    r.layout is :diamond
+  } else {
+    cell.a == cell.b
+  }
+
+  spec has_right_angle = if cell.repeat is some(r) {
+    r.layout is :diamond and r.width == r.height
+  } else {
+    cell.degrees == 90.0
+  }
 
   claim cell.suits(group.lattice) == match group {
     :p1 | :p2 => true
@@ -17,8 +26,16 @@ pub proof fn cells_are_matched_exactly(group: Group, cell: Cell) {
     :cm | :cmm => has_equal_sides
     :p4 | :p4m | :p4g => has_equal_sides and has_right_angle
     :p3 | :p3m1 | :p31m | :p6 | :p6m =>
-      has_equal_sides and (cell.degrees == 120.0 or cell.degrees == 60.0)
+      cell.repeat is none and has_equal_sides and (cell.degrees == 120.0 or cell.degrees == 60.0)
   }
+}
+
+pub proof fn four_turns_give_back_the_cell(cell: Cell) {
+  claim identical(cell.turned().turned().turned().turned(), cell)
+}
+
+pub proof fn turning_keeps_the_groups(cell: Cell, group: Group) {
+  claim cell.turned().suits(group.lattice) == cell.suits(group.lattice)
 }
 
 // If the group carries one point onto another, they have one representative.

@@ -1,6 +1,6 @@
 // Cells as textile designers give them, by an upright width and height.
 
-import ./fraction { Fraction }
+import ./fraction { Fraction, equal_is_a_multiple }
 import ./group { Lattice }
 import ./problem { Problem }
 
@@ -12,17 +12,34 @@ pub type Offset = Fraction where it.denominator <= max_denominator
 pub type Layout = drop(Offset) | brick(Offset) | diamond
 pub data Repeat { width: F64, height: F64, layout: Layout }
 
+pub spec fn is_length(length: F64) -> Bool { 0.0 < length < F64.infinity() }
+
+// Whether numerator / over is at least 0 and below 1, and can be written over 1,000 or less.
+pub spec fn is_offset(numerator: Int, over: Int) -> Bool {
+  over != 0 and any f: Fraction { f.denominator <= 1000 and f.is_equal_to(numerator, over) }
+}
+
 internal fn check_size(width: F64, height: F64) fails Problem {
   if not (width > 0.0 and width.is_finite()) { fail Problem.impossible_width }
   if not (height > 0.0 and height.is_finite()) { fail Problem.impossible_height }
 }
 
 internal fn offset_of(numerator: Int, over: Int) -> Offset fails Problem {
+  claim succeeds == is_offset(numerator, over)
+  claim if succeeds { result.is_equal_to(numerator, over) }
+
   if over == 0 { fail Problem.fraction_over_zero }
 
   (top, bottom) = (i128(numerator) * over.sign(), i128(over) * over.sign())
   if not (0 <= top < bottom) { fail Problem.fraction_out_of_range }
-  Offset.of(Fraction(top, bottom)) else fail Problem.fraction_too_fine
+  lowest = Fraction(top, bottom)
+  prove every f: Fraction {
+    if f.is_equal_to(numerator, over) { lowest.denominator <= f.denominator }
+  } by {
+    equal_is_a_multiple(lowest, f.numerator, f.denominator)
+  }
+
+  Offset.of(lowest) else fail Problem.fraction_too_fine
 }
 
 internal fn Repeat.suits(self, lattice: Lattice) -> Bool {

@@ -27,6 +27,7 @@ pub type Tile {
   pub readonly outline: Shape,
   internal readonly frame: Frame,
 }
+  claim @area == @frame.area() and @area > 0
 
 pub Tile is Equal
 

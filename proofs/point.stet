@@ -181,9 +181,9 @@ spec fn gcd_weights(a: Int, b: Int) -> Weights {
 }
 
 // Multiples of a and b that add up to a divisor of both, and how many times that goes into each.
-spec data Euclid { weights: Weights, a_times: Int, b_times: Int }
+internal spec data Euclid { weights: Weights, a_times: Int, b_times: Int }
 
-spec fn euclid(a: Int, b: Int) -> Euclid {
+internal spec fn euclid(a: Int, b: Int) -> Euclid {
   decreases max(b, -b)
   claim result.weights.a * a + result.weights.b * b >= 0
   claim a == result.a_times * (result.weights.a * a + result.weights.b * b)
