@@ -1,7 +1,10 @@
 // The upright rectangle that a printer repeats without a seam.
 
+part proofs/tile
+
 import ./cell { Cell, QuarterTurns }
-import ./fraction { Fraction }
+import ./fraction { Fraction, equal_is_a_multiple }
+import ./plane { Motion, Spot, spot }
 import ./point { Point, max_number }
 import ./problem { Problem }
 import ./repeat { Small, max_denominator }
@@ -28,10 +31,13 @@ pub type Tile {
   internal readonly frame: Frame,
 }
   claim @area == @frame.area() and @area > 0
+  claim @outline.is_filled and @frame.has_corners(@outline.points)
 
 pub Tile is Equal
 
 pub fn Tile.new(cell: Cell) -> Tile fails Problem {
+  claim if has_tile(cell) { succeeds } else { fails :no_tile }
+
   unturned = unturned_frame(cell) else fail Problem.no_tile
   frame = unturned.turned(cell.turns)
   (x, y) = (frame.along_x, frame.along_y)
@@ -60,6 +66,12 @@ pub TilePlace is Shown {
 
 // Returns where the point is in the tile, after moving by whole tiles.
 pub fn Tile.place(self, point: Point) -> TilePlace {
+  spec size = @area * point.denominator()
+  spec away = @tiles_to(spot(point))
+
+  claim result.x.is_equal_to(@across(point.x, point.y) - away.0 * size, size)
+  claim result.y.is_equal_to(@down(point.x, point.y) - away.1 * size, size)
+
   (across, down) = @frame.measure(point.x, point.y)
   whole = i128(@area) * point.denominator()
   TilePlace {
@@ -115,6 +127,14 @@ fn Step.reversed(self) -> Step { Step { columns: -@columns, rows: -@rows } }
 
 fn Frame.area(self) -> Int {
   @along_x.columns * @along_y.rows - @along_x.rows * @along_y.columns
+}
+
+spec fn Frame.has_corners(self, corners: [Point]) -> Bool {
+  corners.size == 4
+    and corners[0].is_at(0, 0, 1)
+    and corners[1].is_at(@along_x.columns, @along_x.rows, 1)
+    and corners[2].is_at(@along_x.columns + @along_y.columns, @along_x.rows + @along_y.rows, 1)
+    and corners[3].is_at(@along_y.columns, @along_y.rows, 1)
 }
 
 // A point's numerator, after a slide across a tile.

@@ -1,0 +1,122 @@
+// What it means for a tile to be upright and the smallest, and why tiles fit together.
+
+part of tile
+
+pub spec fn has_tile(cell: Cell) -> Bool {
+  cell.repeat is not none
+    or cell.degrees == 90.0
+    or (cell.a == cell.b and (cell.degrees == 60.0 or cell.degrees == 120.0))
+}
+
+// A place on an exact page. Each axis has a unit of its own, in which the cell's sides are whole.
+pub spec data ExactPlace { x: Int, y: Int }
+
+// Returns where (x, y) is on that page, for a cell that has a tile.
+pub spec fn on_page(cell: Cell, x: Int, y: Int) -> ExactPlace {
+  at = on_unturned_page(cell, x, y)
+  match cell.turns {
+    0 => at
+    1 => ExactPlace { x: -at.y, y: at.x }
+    2 => ExactPlace { x: -at.x, y: -at.y }
+    3 => ExactPlace { x: at.y, y: -at.x }
+  }
+}
+
+spec fn on_unturned_page(cell: Cell, x: Int, y: Int) -> ExactPlace {
+  if cell.repeat is some(repeat) {
+    return match repeat.layout {
+      :drop(f) => ExactPlace { x, y: f.numerator * x + f.denominator * y }
+      :brick(f) => ExactPlace { x: f.denominator * x + f.numerator * y, y }
+      :diamond => ExactPlace { x: x - y, y: x + y }
+    }
+  }
+
+  if cell.degrees == 90.0 { return ExactPlace { x, y } }
+  ExactPlace { x: if cell.degrees == 60.0 { 2 * x + y } else { 2 * x - y }, y }
+}
+
+pub spec fn Step.on_page(self, cell: Cell) -> ExactPlace { on_page(cell, @columns, @rows) }
+
+// How many widths and heights of the tile make (x, y), each multiplied by the area.
+pub spec fn Tile.across(self, x: Int, y: Int) -> Int {
+  x * @frame.along_y.rows - y * @frame.along_y.columns
+}
+
+pub spec fn Tile.down(self, x: Int, y: Int) -> Int {
+  y * @frame.along_x.columns - x * @frame.along_x.rows
+}
+
+// Whether the spot is in the tile, and not on either far edge.
+pub spec fn Tile.holds(self, s: Spot) -> Bool {
+  0 <= @across(s.x, s.y) < @area * 2 * s.half and 0 <= @down(s.x, s.y) < @area * 2 * s.half
+}
+
+pub proof fn tile_is_upright(cell: Cell) {
+  claim if Tile(cell) returns tile {
+    (along_x, along_y) = (tile.frame.along_x.on_page(cell), tile.frame.along_y.on_page(cell))
+    along_x.x > 0 and along_x.y == 0 and along_y.x == 0 and along_y.y > 0
+  }
+}
+
+// No slide by whole cells along an axis of the page is shorter than the tile's side.
+pub proof fn tile_is_smallest(cell: Cell, columns: Int, rows: Int) {
+  spec slide = on_page(cell, columns, rows)
+
+  claim if Tile(cell) returns tile {
+    (if slide.x > 0 and slide.y == 0 { slide.x >= tile.frame.along_x.on_page(cell).x })
+      and if slide.x == 0 and slide.y > 0 { slide.y >= tile.frame.along_y.on_page(cell).y }
+  }
+
+  if cell.repeat?.layout is some(:drop(f)) and f.is_equal_to(-rows, columns) {
+    equal_is_a_multiple(f, -rows, columns)
+  }
+
+  if cell.repeat?.layout is some(:brick(f)) and f.is_equal_to(-columns, rows) {
+    equal_is_a_multiple(f, -columns, rows)
+  }
+}
+
+// So `holds` and `place` are about the rectangle on the page.
+pub proof fn tile_measures_the_page(cell: Cell, x: Int, y: Int) {
+  claim if Tile(cell) returns tile {
+    on_page(cell, x, y) == ExactPlace { x: tile.across(x, y), y: tile.down(x, y) }
+      and tile.frame.along_x.on_page(cell).x == tile.area
+      and tile.frame.along_y.on_page(cell).y == tile.area
+  }
+}
+
+// Returns the motion, and then a slide by whole tiles.
+pub spec fn Tile.slid(self, motion: Motion, across: Int, down: Int) -> Motion {
+  (x, y) = (@frame.along_x, @frame.along_y)
+  Motion {
+    operation: motion.operation,
+    column: motion.column + across * x.columns + down * y.columns,
+    row: motion.row + across * x.rows + down * y.rows,
+  }
+}
+
+// Returns how many whole tiles the spot is from the one at the origin, each way.
+pub spec fn Tile.tiles_to(self, s: Spot) -> (Int, Int) {
+  (@across(s.x, s.y).floor_div(@area * 2 * s.half), @down(s.x, s.y).floor_div(@area * 2 * s.half))
+}
+
+// Tiles leave no gap and don't overlap, since just one slide by whole tiles brings a spot home.
+pub proof fn tiles_cover_once(tile: Tile, s: Spot, motion: Motion, across: Int, down: Int) {
+  spec away = tile.tiles_to(s.moved(motion))
+
+  claim tile.holds(s.moved(tile.slid(motion, across, down)))
+    == (across == -away.0 and down == -away.1)
+
+  spec (from, to) = (s.moved(motion), s.moved(tile.slid(motion, across, down)))
+  spec whole = tile.area * 2 * s.half
+  prove from.half == s.half and to.half == s.half
+  prove tile.across(to.x, to.y) == tile.across(from.x, from.y) + across * whole
+  prove tile.down(to.x, to.y) == tile.down(from.x, from.y) + down * whole
+  one_step_is_home(tile.across(from.x, from.y), across, whole)
+  one_step_is_home(tile.down(from.x, from.y), down, whole)
+}
+
+proof fn one_step_is_home(n: Int, steps: Int, whole: Int) {
+  require whole > 0
+  claim (0 <= n + steps * whole < whole) == (steps == -n.floor_div(whole))
+}
