@@ -1,6 +1,6 @@
 // A wallpaper group on a cell that suits it.
 
-part copies, fold, placements, proofs/copies
+part copies, fold, placements, proofs/copies, proofs/placements
 
 import ./cell { Cell }
 import ./group { Group, all_keep, generate, has_mirrored_last, is_group, max_operations }
@@ -11,7 +11,7 @@ import ./plane {
 import ./point { Point, max_number }
 import ./problem { Problem }
 import ./shape { Shape }
-import ./tile { Tile }
+import ./tile { Tile, has_tile, slid_spot, tile_is_within_corners, tiles_cover_once }
 import ./transform { Handedness, Metric, Operation, Transform, identity }
 
 pub type Pattern {

@@ -83,6 +83,7 @@ pub fn Tile.place(self, point: Point) -> TilePlace {
 // Whether a slide by whole cells puts the point in the tile, and not on either far edge.
 internal fn Tile.has_slid(self, point: Point, column: Int, row: Int) -> Bool {
   require -max_reach <= column <= max_reach, -max_reach <= row <= max_reach
+  claim result == @holds(slid_spot(point, column, row))
 
   over = i128(point.denominator())
   (across, down) = @frame.measure(point.x + column * over, point.y + row * over)

@@ -120,3 +120,38 @@ proof fn one_step_is_home(n: Int, steps: Int, whole: Int) {
   require whole > 0
   claim (0 <= n + steps * whole < whole) == (steps == -n.floor_div(whole))
 }
+
+internal spec fn slid_spot(point: Point, column: Int, row: Int) -> Spot {
+  over = point.denominator()
+  Spot { x: point.x + column * over, y: point.y + row * over, half: point.half }
+}
+
+// Whether n is in the range of 0, a, b and a + b, as a tile's corners are along one of the cell's
+// sides.
+internal spec fn is_spanned(n: Int, a: Int, b: Int) -> Bool {
+  min(a, 0) + min(b, 0) <= n <= max(a, 0) + max(b, 0)
+}
+
+internal proof fn tile_is_within_corners(tile: Tile, point: Point, column: Int, row: Int) {
+  spec (x, y) = (tile.frame.along_x, tile.frame.along_y)
+
+  require point.is_home(), tile.holds(slid_spot(point, column, row))
+
+  claim is_spanned(column, x.columns, y.columns) and is_spanned(row, x.rows, y.rows)
+
+  spec s = slid_spot(point, column, row)
+  spec (u, v) = (tile.across(s.x, s.y), tile.down(s.x, s.y))
+  mix_is_spanned(column, point.x, point.denominator(), tile.area, (u, x.columns), (v, y.columns))
+  mix_is_spanned(row, point.y, point.denominator(), tile.area, (u, x.rows), (v, y.rows))
+}
+
+// Each pair is a weight and a side.
+proof fn mix_is_spanned(n: Int, rest: Int, over: Int, area: Int, a: (Int, Int), b: (Int, Int)) {
+  require 0 <= rest < over, area > 0, 0 <= a.0 < area * over, 0 <= b.0 < area * over
+  require (rest + n * over) * area == a.0 * a.1 + b.0 * b.1
+  claim is_spanned(n, a.1, b.1)
+
+  prove min(a.1, 0) * area * over <= a.0 * a.1 <= max(a.1, 0) * area * over
+  prove min(b.1, 0) * area * over <= b.0 * b.1 <= max(b.1, 0) * area * over
+  prove (min(a.1, 0) + min(b.1, 0)) * over <= rest + n * over <= (max(a.1, 0) + max(b.1, 0)) * over
+}

@@ -1,0 +1,146 @@
+// Why every copy is just one placement, moved by whole tiles.
+
+part of pattern
+
+// Some slide by whole tiles takes any copy onto a placement.
+pub proof fn every_copy_has_a_placement(pattern: Pattern, motif: Shape, motion: Motion) {
+  require pattern.operations.has(motion.operation)
+  claim if Tile(pattern.cell) returns tile and pattern.placements(motif) returns placements {
+    away = tile.tiles_to(spot(motif.points[0]).moved(motion))
+    lists(placements, tile.slid(motion, -away.0, -away.1), motif)
+  }
+
+  if Tile(pattern.cell) returns tile {
+    spec away = tile.tiles_to(spot(motif.points[0]).moved(motion))
+    tiles_cover_once(tile, spot(motif.points[0]), motion, -away.0, -away.1)
+    prove starts_in(tile, tile.slid(motion, -away.0, -away.1), motif.points[0])
+  }
+}
+
+// No slide by whole tiles takes one placement onto another, or onto itself.
+pub proof fn no_copy_has_two_placements(
+  pattern: Pattern,
+  motif: Shape,
+  i: Int,
+  j: Int,
+  across: Int,
+  down: Int,
+) {
+  claim if Tile(pattern.cell) returns tile
+      and pattern.placements(motif) returns placements
+      and 0 <= i < placements.size
+      and 0 <= j < placements.size
+      and motif.region().moved(tile.slid(motion_of(placements[i].transform), across, down))
+        == motif.region().moved(motion_of(placements[j].transform)) {
+    i == j and across == 0 and down == 0
+  }
+
+  if Tile(pattern.cell) returns tile
+      and pattern.placements(motif) returns placements
+      and 0 <= i < placements.size
+      and 0 <= j < placements.size {
+    only_unslid_are_alike(
+      tile,
+      motif,
+      placements[i].transform,
+      placements[j].transform,
+      across,
+      down,
+    )
+  }
+}
+
+proof fn only_unslid_are_alike(
+  tile: Tile,
+  motif: Shape,
+  a: Transform,
+  b: Transform,
+  across: Int,
+  down: Int,
+) {
+  spec slid = tile.slid(motion_of(a), across, down)
+
+  require starts_in(tile, motion_of(a), motif.points[0]),
+    starts_in(tile, motion_of(b), motif.points[0])
+
+  claim if motif.region().moved(slid) == motif.region().moved(motion_of(b)) {
+    across == 0 and down == 0 and are_alike(a, b, motif)
+  }
+
+  if motif.region().moved(slid) != motif.region().moved(motion_of(b)) { return }
+
+  spec first = spot(motif.points[0])
+  prove motif.region().moved(slid).corners[0] == first.moved(slid)
+  tiles_cover_once(tile, first, motion_of(a), across, down)
+  tiles_cover_once(tile, first, motion_of(a), 0, 0)
+  prove across == 0 and down == 0
+  prove every k in 0..motif.points.size {
+    spot(motif.points[k]).moved(motion_of(a)) == spot(motif.points[k]).moved(motion_of(b))
+  } by {
+    prove motif.region().moved(slid).corners[k] == spot(motif.points[k]).moved(slid)
+  }
+}
+
+// Whether each placement by the operation is listed, up to this column and row.
+spec fn places_all_before(
+  copies: [MotifCopy],
+  operation: Operation,
+  first: Point,
+  tile: Tile,
+  column: Int,
+  row: Int,
+) -> Bool {
+  every motion: Motion {
+    if motion.operation == operation
+        and starts_in(tile, motion, first)
+        and (motion.row < row or (motion.row == row and motion.column < column)) {
+      has_slide(copies, motion)
+    }
+  }
+}
+
+spec fn places_all_by(copies: [MotifCopy], operation: Operation, first: Point, tile: Tile) -> Bool {
+  every motion: Motion {
+    if motion.operation == operation and starts_in(tile, motion, first) {
+      has_slide(copies, motion)
+    }
+  }
+}
+
+proof fn start_is_slid_image(tile: Tile, motion: Motion, first: Point) {
+  spec image = motion.operation.image(first)
+  spec from = motion.operation.cell_of(first)
+
+  claim starts_in(tile, motion, first)
+    == tile.holds(slid_spot(image, from.0 + motion.column, from.1 + motion.row))
+
+  prove spot(first).moved(motion) == slid_spot(image, from.0 + motion.column, from.1 + motion.row)
+}
+
+proof fn repeated_copy_is_placed(
+  copies: [MotifCopy],
+  kept: Operation,
+  motion: Motion,
+  motif: Shape,
+  tile: Tile,
+) {
+  require stands_for(kept, motion.operation, motif),
+    places_all_by(copies, kept, motif.points[0], tile)
+  require starts_in(tile, motion, motif.points[0])
+  claim lists(copies, motion, motif)
+
+  if cells_between(motion.operation, kept, motif.points[0]) is some(slide) {
+    spec same = Motion {
+      operation: kept,
+      column: motion.column + slide.0,
+      row: motion.row + slide.1,
+    }
+
+    prove every point in motif.points { spot(point).moved(same) == spot(point).moved(motion) } by {
+      lands_alike(point, motion, same)
+    }
+
+    prove motif.region().moved(same) == motif.region().moved(motion)
+    prove starts_in(tile, same, motif.points[0])
+  }
+}
