@@ -5,13 +5,15 @@ part copies, fold, placements, proofs/copies, proofs/placements
 import ./cell { Cell }
 import ./group { Group, all_keep, generate, has_mirrored_last, is_group, max_operations }
 import ./plane {
-  Cells, Motion, Region, motion_of, outline_is_overlapped, overlap_is_seen_from_motif,
-  slide_is_bounded, slides_between, spot, unslid,
+  Cells, Motion, Region, Spot, cover_is_kept, motion_of, outline_is_overlapped,
+  overlap_is_seen_from_motif, slide_is_bounded, slides_between, spot, unslid,
 }
 import ./point { Point, max_number }
 import ./problem { Problem }
 import ./shape { Shape }
-import ./tile { Tile, has_tile, slid_spot, tile_is_within_corners, tiles_cover_once }
+import ./tile {
+  Tile, has_tile, outline_covers_tile, slid_spot, tile_is_within_corners, tiles_cover_once,
+}
 import ./transform { Handedness, Metric, Operation, Transform, identity }
 
 pub type Pattern {

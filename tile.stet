@@ -4,7 +4,7 @@ part proofs/tile
 
 import ./cell { Cell, QuarterTurns }
 import ./fraction { Fraction, equal_is_a_multiple }
-import ./plane { Motion, Spot, spot }
+import ./plane { Motion, Spot, left_of_four_sides_is_covered, sign, spot, turn }
 import ./point { Point, max_number }
 import ./problem { Problem }
 import ./repeat { Small, max_denominator }

@@ -199,3 +199,29 @@ proof fn floor_slides(a: Int, b: Int, times: Int, whole: Int) {
   require whole > 0, b == a + times * whole
   claim b.floor_div(whole) == a.floor_div(whole) + times
 }
+
+// An outline that always keeps a spot on its left has to go around it, or through it.
+pub proof fn left_of_four_sides_is_covered(outline: Region, s: Spot) {
+  require outline.is_filled, outline.corners.size == 4
+  require turn(outline.corners[0], outline.corners[1], s) >= 0
+  require turn(outline.corners[1], outline.corners[2], s) > 0
+  require turn(outline.corners[2], outline.corners[3], s) > 0
+  require turn(outline.corners[3], outline.corners[0], s) >= 0
+  claim outline.covers(s)
+
+  spec (a, b, c, d) =
+    (outline.corners[0], outline.corners[1], outline.corners[2], outline.corners[3])
+
+  triangle(s, a, b)
+  triangle(s, b, c)
+  triangle(s, c, d)
+  triangle(s, d, a)
+
+  // The corners can't all be above the spot, or all below it, so some side crosses the ray.
+  triangle(s, a, c)
+  fan(s, a, b, c)
+  fan(s, a, c, d)
+  prove outline.crossings(s, 2) == crossing(d, a, s) + crossing(a, b, s)
+  prove outline.crossings(s, 4) == outline.crossings(s, 2) + crossing(b, c, s) + crossing(c, d, s)
+  prove s.is_between(d, a) or s.is_between(a, b) or outline.crossings(s, 4) > 0
+}

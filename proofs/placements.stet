@@ -1,6 +1,85 @@
-// Why every copy is just one placement, moved by whole tiles.
+// Why tiles have no seams, and why every copy is just one placement, moved by whole tiles.
 
 part of pattern
+
+// A spot anywhere in the plane is on some copy of the motif exactly when its place in the tile is
+// on one that's listed for the tile's outline.
+pub proof fn tiles_reproduce_the_pattern(pattern: Pattern, tile: Tile, motif: Shape, s: Spot) {
+  spec away = tile.tiles_to(s)
+  spec homeward = tile.slid(unslid(identity), -away.0, -away.1)
+  spec home = s.moved(homeward)
+
+  claim tile.holds(home)
+  claim if pattern.copies(motif, tile.outline) returns drawn {
+    pattern.inks(motif, s)
+      == any listed in drawn { is_on_copy(home, motion_of(listed.transform), motif) }
+  }
+
+  prove s.moved(unslid(identity)) == s
+  tiles_cover_once(tile, s, unslid(identity), -away.0, -away.1)
+  outline_covers_tile(tile, home)
+  spec outward = tile.slid(unslid(identity), away.0, away.1)
+  prove home.moved(outward) == s
+  ink_slides(pattern, motif, s, homeward)
+  ink_slides(pattern, motif, home, outward)
+  ink_is_listed(pattern, motif, tile.outline, home)
+}
+
+pub spec fn Pattern.inks(self, motif: Shape, s: Spot) -> Bool {
+  opaque
+  any motion: Motion {
+    @operations.has(motion.operation) and is_on_copy(s, motion, motif)
+  }
+}
+
+pub spec fn is_on_copy(s: Spot, motion: Motion, motif: Shape) -> Bool {
+  opaque
+  motif.region().moved(motion).covers(s)
+}
+
+proof fn ink_slides(pattern: Pattern, motif: Shape, s: Spot, slide: Motion) {
+  require slide.operation == identity
+  claim if pattern.inks(motif, s) { pattern.inks(motif, s.moved(slide)) }
+
+  prove every motion: Motion {
+    if pattern.operations.has(motion.operation) and is_on_copy(s, motion, motif) {
+      pattern.inks(motif, s.moved(slide))
+    }
+  } by {
+    spec both = Motion {
+      ..motion,
+      column: motion.column + slide.column,
+      row: motion.row + slide.row,
+    }
+
+    cover_is_kept(motif.region().moved(motion), s, slide)
+    prove every corner in motif.region().corners {
+      corner.moved(motion).moved(slide) == corner.moved(both)
+    }
+
+    prove motif.region().moved(motion).moved(slide) == motif.region().moved(both)
+    prove is_on_copy(s.moved(slide), both, motif)
+  }
+}
+
+proof fn ink_is_listed(pattern: Pattern, motif: Shape, window: Shape, s: Spot) {
+  require window.region().covers(s)
+  claim if pattern.copies(motif, window) returns drawn {
+    pattern.inks(motif, s)
+      == any listed in drawn { is_on_copy(s, motion_of(listed.transform), motif) }
+  }
+
+  if pattern.copies(motif, window) returns drawn {
+    prove every motion: Motion {
+      if pattern.operations.has(motion.operation) and is_on_copy(s, motion, motif) {
+        any listed in drawn { is_on_copy(s, motion_of(listed.transform), motif) }
+      }
+    } by {
+      prove reaches(motion, motif, window)
+      prove lists(drawn, motion, motif)
+    }
+  }
+}
 
 // Some slide by whole tiles takes any copy onto a placement.
 pub proof fn every_copy_has_a_placement(pattern: Pattern, motif: Shape, motion: Motion) {

@@ -155,3 +155,28 @@ proof fn mix_is_spanned(n: Int, rest: Int, over: Int, area: Int, a: (Int, Int), 
   prove min(b.1, 0) * area * over <= b.0 * b.1 <= max(b.1, 0) * area * over
   prove (min(a.1, 0) + min(b.1, 0)) * over <= rest + n * over <= (max(a.1, 0) + max(b.1, 0)) * over
 }
+
+internal proof fn outline_covers_tile(tile: Tile, s: Spot) {
+  require tile.holds(s)
+  claim tile.outline.region().covers(s)
+
+  spec corners = tile.outline.region().corners
+  spec (x, y) = (tile.frame.along_x, tile.frame.along_y)
+  spec far = (x.columns + y.columns, x.rows + y.rows)
+  turn_between_cells(corners[0], (0, 0), corners[1], (x.columns, x.rows), s)
+  turn_between_cells(corners[1], (x.columns, x.rows), corners[2], far, s)
+  turn_between_cells(corners[2], far, corners[3], (y.columns, y.rows), s)
+  turn_between_cells(corners[3], (y.columns, y.rows), corners[0], (0, 0), s)
+  left_of_four_sides_is_covered(tile.outline.region(), s)
+}
+
+proof fn turn_between_cells(a: Spot, from: (Int, Int), b: Spot, to: (Int, Int), s: Spot) {
+  spec cross =
+    (to.0 - from.0) * (s.y - 2 * from.1 * s.half) - (to.1 - from.1) * (s.x - 2 * from.0 * s.half)
+
+  require a.is_at(from.0, from.1), b.is_at(to.0, to.1)
+
+  claim sign(turn(a, b, s)) == sign(cross)
+
+  prove turn(a, b, s) == 2 * a.half * b.half * cross
+}
