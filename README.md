@@ -25,9 +25,41 @@ fn main() {
 (-x+1, y+1/2) mirrored, starts at (9/10, 3/5)
 ```
 
-demo/main.stet goes from a drawing on the page to an SVG sheet of all seventeen groups:
+demo/main.stet goes from a drawing on the page to an SVG sheet of all seventeen groups, and an
+upright cm damask:
 
     stet build demo/main.stet -o tmp/demo && tmp/demo > tmp/sheet.svg
+
+## A half-drop for the printer
+A printer takes one upright rectangle that repeats without a seam, which is the cell's `Tile`. Draw
+the copies that reach its outline, and clip them to it. To count or stitch each copy once per repeat,
+use the placements.
+
+```stet
+import tiles/wallpaper { Cell, Pattern, Point, Shape, Tile }
+
+fn main() {
+  cell = Cell.drop(60.0, 80.0, 1, over: 2)
+  (pattern, tile) = (Pattern(:p1, cell), Tile(cell))
+  stroke = Shape.stroke([Point(6, 1, over: 8), Point(10, 1, over: 8)])
+  Console.print("{tile.width} by {tile.height}, {pattern.placements(stroke).size} strokes a repeat")
+
+  for listed in pattern.copies(stroke, tile.outline) {
+    ends = stroke.moved(listed.transform).points.map(point => cell.to_page(point))
+    Console.print("draw {ends[0].x},{ends[0].y} to {ends[1].x},{ends[1].y}")
+  }
+}
+```
+```text
+120 by 80, 2 strokes a repeat
+draw 105,0 to 135,20
+draw -15,0 to 15,20
+draw 45,40 to 75,60
+draw 105,80 to 135,100
+```
+
+Lines have no width here, and a wide pen's ink can reach the tile from a copy that misses it. So for
+such a pen, list the copies in a `cell.window` that goes half its width beyond the tile.
 
 ## Groups and cells
 `Cell(a, b, degrees)` has two sides and the angle between them, which is 90 if you leave it out.
@@ -40,6 +72,19 @@ demo/main.stet goes from a drawing on the page to an SVG sheet of all seventeen 
 | cm, cmm | equal | any |
 | p4, p4m, p4g | equal | 90 |
 | p3, p3m1, p31m, p6, p6m | equal | 120 or 60 |
+
+Three more cells take a width w and a height h, each finite and above 0. The fraction f is
+`numerator / over`. It has to be at least 0 and below 1, with a denominator of at most 1,000 in lowest
+terms. These cells still report `a`, `b` and `degrees`, but those are rounded, and decide nothing.
+
+| Cell | Its sides on the page | Groups |
+|-|-|-|
+| `Cell.drop(w, h, numerator, over)` | (w, f·h) and (0, h) | p1 and p2. By 0, it's `Cell(w, h)`. |
+| `Cell.brick(w, h, numerator, over)` | (w, 0) and (f·w, h) | The same. |
+| `Cell.diamond(w, h)` | (w/2, h/2) and (−w/2, h/2) | p1, p2, cm and cmm. If w is exactly h, all that a square suits. |
+
+`cell.turned()` gives any cell a quarter turn on the page, taking the place (x, y) to (−y, x). That
+changes neither its groups, nor operations, folds or the copies in an exact window.
 
 Origins and axes follow the International Tables for Crystallography, except that cm and cmm use a
 rhombus, with the mirrors on its diagonals. `Group.all` and `Group.from_name` serve a menu.
@@ -60,8 +105,8 @@ refusal is a `Problem`, which prints as a message.
 | `shape.moved(transform)`, `shape.meets(other)` | A copy's own points, and whether two shapes share a point. |
 | `transform.apply(point)`, `then(next)`, `inverse()` | The moved point, two transforms in turn, and the way back. |
 
-These four join the cell to your page, where its first side lies along the x axis. They use floats,
-and they're the only calls that round.
+These four join the cell to your page, where an unturned `Cell(a, b, degrees)` has its first side
+along the x axis. They use floats, so they round, as do the sizes that a cell and a tile report.
 
 | Call | What it gives |
 |-|-|
@@ -69,6 +114,17 @@ and they're the only calls that round.
 | `cell.to_page(point)` | A point's place on the page. |
 | `cell.matrix(transform)` | The six numbers of an SVG or canvas transform. |
 | `cell.window(corner, opposite)` | A window that covers a viewport. Lines have no width, so first widen it by half your pen's. |
+
+The tile is the smallest upright rectangle, from the origin toward positive x and y on the page, whose
+sides are slides by whole cells. Every drop, brick and diamond has one, and so does a cell with a right
+angle, or with equal sides at 60 or 120 degrees. For any other, these fail with `:no_tile`.
+
+| Call | What it gives |
+|-|-|
+| `Tile(cell)` | The tile, with its `width` and `height` on the page, and its `area` in cells. |
+| `tile.outline` | An exact window: the origin, the corner along x, the far one, and the one along y. |
+| `tile.place(point)` | The point's place after moving by whole tiles. Its `x` and `y` are exact `Fraction`s of the width and height, from 0 to below 1. |
+| `pattern.placements(motif)` | The copies whose first point is in the tile, leaving out its two far edges. They're merged and ordered as in `copies`. |
 
 ## Sizes
 A point's numerators and its even common denominator go up to 10^18, and a call that needs more fails
@@ -79,6 +135,10 @@ overlap, which for a long diagonal shape, or a viewport on a nearly flat cell, i
 have a copy. If users can zoom out or flatten the cell without end, pass `max_tries`, and it fails at
 once when there would be more. In bench/main.stet, on p6m, a point is made and folded in 100 ns, the
 1,600 copies of a 200-point stroke take 5 ms, and 12 million copies of a 10-point stroke take 3 s.
+
+`place` and `placements` take points of any size. `placements` tries each cell in the tile's bounds,
+however large or far the motif is. The most is at a drop of 999/1000, where 200 points in p2 take
+about 10 ms.
 
 ## What's proved
 **Folding**
@@ -102,10 +162,23 @@ coordinates is in both shapes, on a line or inside a polygon by the nonzero rule
 
 **Cells and groups**
 - `Cell` accepts just finite sides above 0 and an angle strictly between 0 and 180 degrees. `Pattern`
-  accepts just the cells in the table above, with no tolerance.
+  accepts just the cells in the two tables above, with no tolerance.
+- `drop`, `brick` and `diamond` accept just the widths, heights and fractions above. A turn keeps the
+  groups that a cell suits, and four give back the cell.
 - A pattern's operations form a group, and none of them stretches or skews a copy. That's about
-  exact lengths in a cell with those equal sides and that angle, and not about floats on the page.
+  exact lengths in a cell with those equal sides and that angle, or in a drop, a brick or a diamond,
+  and not about floats on the page.
 - A copy is called mirrored exactly when its transform swaps left turns with right ones.
+
+**Tiles**
+- Just the cells named above have a tile, turned or not. Its outline's sides are upright slides by
+  whole cells, and no shorter such slide is upright. That's on an exact page, which proofs/tile.stet
+  defines without calling the code.
+- Tiles laid edge to edge reproduce the pattern. Whenever `copies` answers for the outline, a point
+  anywhere is on some copy exactly when, moved into the tile, it's on a listed one.
+- `place` gives the exact fractions, in lowest terms, for every point.
+- `placements` lists just the copies that start in the tile, unmirrored where they can be, and fails
+  only if there's no tile. Every copy in the plane is exactly one of them, moved by whole tiles.
 
 **Numbers**
 - A point is exactly the fraction that you gave, and two points at one place are `==`. `Point` refuses
@@ -127,7 +200,7 @@ not give a wrong answer. Tests build every group, the hexagonal ones at both ang
 ## What's only tested
 - That each group is the one that it's named for. All seventeen are compared with the tables, as
   written out in group.tests, and their centers and mirrors with Conway's signatures.
-- That the table refuses no more cells than it has to, since the group would stretch or skew a copy
+- That the first table refuses no more cells than it has to, since the group would stretch or skew a copy
   in each.
 - The order of the copies, and that which symmetry is listed for one doesn't depend on the window.
   The whole list is compared with a search that has its own geometry, on random dots, strokes and
@@ -136,3 +209,9 @@ not give a wrong answer. Tests build every group, the hexagonal ones at both ang
 - That `Shape.dot` and `Shape.box` have the points that you gave, and how values print.
 - The four calls for the page. That includes that `cell.window` covers its viewport and little more,
   and that a symmetry's matrix is rigid, in tiny, huge, long, tall and nearly flat cells.
+  Drops, bricks, diamonds and turned cells are tested for the same.
+- That a turn changes no operation, fold or copy.
+- The floats that cells and tiles report, and that a tile's outline and places agree with `to_page`.
+- The order of the placements, and that each has the symmetry that `copies` lists. They're compared
+  with the copies that reach the outline, in every group and each kind of cell, turned or not.
+- Which refusal a bad width, height or fraction gets.
