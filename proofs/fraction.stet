@@ -17,7 +17,6 @@ proof fn quotients_are_lowest(a: Int, b: Int, common: Int) {
   spec found = euclid(a, b)
   prove a / common == found.a_times and b / common == found.b_times
   prove found.weights.total(a / common, b / common, 0) * common == common
-  prove found.weights.total(a / common, b / common, 0) == 1
 }
 
 // Any other way to write a fraction multiplies both of its numbers by a whole one.

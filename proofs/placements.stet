@@ -15,11 +15,12 @@ pub proof fn tiles_reproduce_the_pattern(pattern: Pattern, tile: Tile, motif: Sh
       == any listed in drawn { is_on_copy(home, motion_of(listed.transform), motif) }
   }
 
-  prove s.moved(unslid(identity)) == s
   tiles_cover_once(tile, s, unslid(identity), -away.0, -away.1)
   outline_covers_tile(tile, home)
   spec outward = tile.slid(unslid(identity), away.0, away.1)
   prove home.moved(outward) == s
+
+  // A copy that's on either spot slides to one that's on the other.
   ink_slides(pattern, motif, s, homeward)
   ink_slides(pattern, motif, home, outward)
   ink_is_listed(pattern, motif, tile.outline, home)
@@ -76,7 +77,6 @@ proof fn ink_is_listed(pattern: Pattern, motif: Shape, window: Shape, s: Spot) {
       }
     } by {
       prove reaches(motion, motif, window)
-      prove lists(drawn, motion, motif)
     }
   }
 }
@@ -149,7 +149,6 @@ proof fn only_unslid_are_alike(
   if motif.region().moved(slid) != motif.region().moved(motion_of(b)) { return }
 
   spec first = spot(motif.points[0])
-  prove motif.region().moved(slid).corners[0] == first.moved(slid)
   tiles_cover_once(tile, first, motion_of(a), across, down)
   tiles_cover_once(tile, first, motion_of(a), 0, 0)
   prove across == 0 and down == 0

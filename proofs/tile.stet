@@ -109,7 +109,6 @@ pub proof fn tiles_cover_once(tile: Tile, s: Spot, motion: Motion, across: Int, 
 
   spec (from, to) = (s.moved(motion), s.moved(tile.slid(motion, across, down)))
   spec whole = tile.area * 2 * s.half
-  prove from.half == s.half and to.half == s.half
   prove tile.across(to.x, to.y) == tile.across(from.x, from.y) + across * whole
   prove tile.down(to.x, to.y) == tile.down(from.x, from.y) + down * whole
   one_step_is_home(tile.across(from.x, from.y), across, whole)
@@ -150,10 +149,6 @@ proof fn mix_is_spanned(n: Int, rest: Int, over: Int, area: Int, a: (Int, Int), 
   require 0 <= rest < over, area > 0, 0 <= a.0 < area * over, 0 <= b.0 < area * over
   require (rest + n * over) * area == a.0 * a.1 + b.0 * b.1
   claim is_spanned(n, a.1, b.1)
-
-  prove min(a.1, 0) * area * over <= a.0 * a.1 <= max(a.1, 0) * area * over
-  prove min(b.1, 0) * area * over <= b.0 * b.1 <= max(b.1, 0) * area * over
-  prove (min(a.1, 0) + min(b.1, 0)) * over <= rest + n * over <= (max(a.1, 0) + max(b.1, 0)) * over
 }
 
 internal proof fn outline_covers_tile(tile: Tile, s: Spot) {
