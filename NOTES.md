@@ -15,6 +15,8 @@ None.
 7. Tiles laid edge to edge reproduce the pattern exactly, and no smaller upright rectangle does for
    every motif.
 8. Every copy in the plane is exactly one placement moved by whole tiles.
+9. A whole number of fitted tiles goes round the roller.
+10. Fitting changes nothing that's given in fractions of the cell.
 
 ## Other rules
 - cm and cmm take a rhombus, so that in every group the slides are exactly the whole cells. The
@@ -52,3 +54,15 @@ None.
   1,001 cells from the origin.
 - `then` fails with `:unrelated_transforms` when transforms of different patterns make a shear that an
   operation can't hold.
+- Fitting keeps the tile's width exactly, unless the group would then skew a copy. There the width is
+  scaled as the height is, since no other width keeps both the group and the tile's outline.
+- To keep its width, p1 or p2 on equal sides at 60 degrees is fitted as a brick by 1/2. At 120 degrees
+  it's fitted as a brick that slides back by 1/2, which `Cell.brick` doesn't offer.
+- The repeats are rounded from the float `circumference / tile.height`, with no tolerance at a half. So
+  a tile of 0.1 goes round 0.25 three times, but round 0.15 once, as that's 1.4999999999999998.
+- A tile already has the fitted height if it's within a float's rounding of it, which is taken as four
+  epsilons, or 9 parts in 10^16. So a tile of 0.1 is left as it is on a roller of 0.3.
+- A float can't hold a fitted size if the tile's width or height comes out infinite, even a width that
+  already was, or if it's so tiny that the height misses by more than that rounding.
+- Where a fit has several faults, the refusal names the first of: the circumference, no tile, too many
+  repeats, the size.
