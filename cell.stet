@@ -47,14 +47,7 @@ pub fn Cell.drop(width: F64, height: F64, numerator: Int, over: Int) -> Cell fai
   check_size(width, height)
   offset = offset_of(numerator, over)
   if numerator == 0 { return Cell(width, height) }
-
-  f = F64(offset.numerator) / F64(offset.denominator)
-  Cell {
-    a: width.hypot(f * height),
-    b: height,
-    degrees: (width / height).atan2(f).to_degrees(),
-    repeat: Repeat { width, height, layout: :drop(offset) },
-  }
+  cell_of(Repeat { width, height, layout: :drop(offset) })
 }
 
 // Returns the cell whose sides are (width, 0) and (f * width, height), where f is numerator / over.
@@ -68,14 +61,7 @@ pub fn Cell.brick(width: F64, height: F64, numerator: Int, over: Int) -> Cell fa
   check_size(width, height)
   offset = offset_of(numerator, over)
   if numerator == 0 { return Cell(width, height) }
-
-  f = F64(offset.numerator) / F64(offset.denominator)
-  Cell {
-    a: width,
-    b: height.hypot(f * width),
-    degrees: (height / width).atan2(f).to_degrees(),
-    repeat: Repeat { width, height, layout: :brick(offset) },
-  }
+  cell_of(Repeat { width, height, layout: :brick(offset) })
 }
 
 // Returns the cell whose sides are (width / 2, height / 2) and (-width / 2, height / 2). The
@@ -85,15 +71,31 @@ pub fn Cell.diamond(width: F64, height: F64) -> Cell fails Problem {
   claim if succeeds { result.repeat == Repeat { width, height, layout: :diamond } }
 
   check_size(width, height)
+  cell_of(Repeat { width, height, layout: :diamond })
+}
 
-  // Scaling by a power of two keeps a tiny side from rounding to 0, and a huge one finite.
-  (_, power) = max(width, height).frexp()
-  side = width.ldexp(-power).hypot(height.ldexp(-power)).ldexp(power - 1)
-  Cell {
-    a: side,
-    b: side,
-    degrees: 2.0 * width.atan2(height).to_degrees(),
-    repeat: Repeat { width, height, layout: :diamond },
+fn cell_of(repeat: Repeat, turns: QuarterTurns = 0) -> Cell {
+  (a, b, degrees) = sides_and_angle(repeat)
+  Cell { a, b, degrees, repeat, turns }
+}
+
+fn sides_and_angle(repeat: Repeat) -> (F64, F64, F64) {
+  (width, height) = (repeat.width, repeat.height)
+  match repeat.layout {
+    :drop(offset) => {
+      f = F64(offset.numerator) / F64(offset.denominator)
+      (width.hypot(f * height), height, (width / height).atan2(f).to_degrees())
+    }
+    :brick(offset) => {
+      f = F64(offset.numerator) / F64(offset.denominator)
+      (width, height.hypot(f * width), (height / width).atan2(f).to_degrees())
+    }
+    :diamond => {
+      // Scaling by a power of two keeps a tiny side from rounding to 0, and a huge one finite.
+      (_, power) = max(width, height).frexp()
+      side = width.ldexp(-power).hypot(height.ldexp(-power)).ldexp(power - 1)
+      (side, side, 2.0 * width.atan2(height).to_degrees())
+    }
   }
 }
 
