@@ -1,11 +1,11 @@
 // The parallelogram that a pattern repeats.
 
-part page, repeat_page
+part page, repeat_page, resize
 
 import ./group { Lattice }
 import ./point { Point }
 import ./problem { Problem }
-import ./repeat { Repeat, check_size, is_length, is_offset, offset_of }
+import ./repeat { Repeat, check_size, is_length, is_offset, offset_of, one_half }
 import ./shape { Shape }
 import ./transform { Metric, Slide, Transform }
 
@@ -90,6 +90,8 @@ fn sides_and_angle(repeat: Repeat) -> (F64, F64, F64) {
       f = F64(offset.numerator) / F64(offset.denominator)
       (width, height.hypot(f * width), (height / width).atan2(f).to_degrees())
     }
+    :backward_half_brick =>
+      (width, height.hypot(0.5 * width), (height / width).atan2(-0.5).to_degrees())
     :diamond => {
       // Scaling by a power of two keeps a tiny side from rounding to 0, and a huge one finite.
       (_, power) = max(width, height).frexp()

@@ -9,7 +9,11 @@ pub const max_denominator = 1000
 // How far each column drops, or each row of bricks slides.
 pub type Offset = Fraction where it.denominator <= max_denominator
 
-pub type Layout = drop(Offset) | brick(Offset) | diamond
+internal const one_half: Offset = Fraction(1, 2)
+
+// A backward half brick has the sides (width, 0) and (-width / 2, height). It's only made by
+// stretching a cell of 120 degrees.
+pub type Layout = drop(Offset) | brick(Offset) | backward_half_brick | diamond
 pub data Repeat { width: F64, height: F64, layout: Layout }
 
 pub spec fn is_length(length: F64) -> Bool { 0.0 < length < F64.infinity() }
@@ -51,6 +55,16 @@ internal fn Repeat.suits(self, lattice: Lattice) -> Bool {
   }
 }
 
+// Returns how many of the cell's widths and heights make its tile, before any quarter turns.
+internal fn Layout.columns_and_rows(self) -> (Int, Int) {
+  match self {
+    :drop(offset) => (Int(offset.denominator), 1)
+    :brick(offset) => (1, Int(offset.denominator))
+    :backward_half_brick => (1, 2)
+    :diamond => (1, 1)
+  }
+}
+
 pub type Small = Int where -max_denominator <= it <= max_denominator
 
 // The cell's exact shape. The point (x, y) is (xx * x + xy * y) / over widths along the page's x
@@ -67,6 +81,7 @@ internal fn Layout.sides(self) -> Sides {
       over = Int(offset.denominator)
       Sides { xx: over, xy: Int(offset.numerator), yx: 0, yy: over, over }
     }
+    :backward_half_brick => Sides { xx: 2, xy: -1, yx: 0, yy: 2, over: 2 }
     :diamond => Sides { xx: 1, xy: -1, yx: 1, yy: 1, over: 2 }
   }
 }

@@ -95,6 +95,7 @@ fn unturned_frame(cell: Cell) -> Frame? {
     return match repeat.layout {
       :drop(f) => frame_of((Int(f.denominator), -Int(f.numerator)), (0, 1))
       :brick(f) => frame_of((1, 0), (-Int(f.numerator), Int(f.denominator)))
+      :backward_half_brick => frame_of((1, 0), (1, 2))
       :diamond => frame_of((1, -1), (1, 1))
     }
   }

@@ -27,6 +27,7 @@ spec fn on_unturned_page(cell: Cell, x: Int, y: Int) -> ExactPlace {
     return match repeat.layout {
       :drop(f) => ExactPlace { x, y: f.numerator * x + f.denominator * y }
       :brick(f) => ExactPlace { x: f.denominator * x + f.numerator * y, y }
+      :backward_half_brick => ExactPlace { x: 2 * x - y, y }
       :diamond => ExactPlace { x: x - y, y: x + y }
     }
   }

@@ -6,7 +6,7 @@ import ../pattern { Pattern }
 import ../point { Point }
 import ../shape { Shape }
 import ../transform { Operation, Transform }
-import ./samples { Near, turned }
+import ./samples { Near, backward_half_brick, turned }
 
 fn at(x: F64, y: F64) -> PagePoint { PagePoint { x, y } }
 
@@ -288,6 +288,7 @@ fn everyday_cells() -> List<Cell> {
     Cell(40.0, 40.0),
     Cell.drop(60.0, 80.0, 2, over: 7),
     Cell.brick(90.0, 30.0, 999, over: 1000),
+    backward_half_brick(40.0, 30.0),
     Cell.diamond(60.0, 100.0),
   ]
 }
@@ -383,9 +384,10 @@ test "a diamond's mirror is upright" {
 fn random_repeat(edit rng: random.Rng, width: F64, height: F64) -> Cell {
   over = [2, 3, 1000, 2 + rng.below(999)][rng.below(4)]
   numerator = [1, over - 1, 1 + rng.below(over - 1)][rng.below(3)]
-  match rng.below(3) {
+  match rng.below(4) {
     0 => Cell.drop(width, height, numerator, over)
     1 => Cell.brick(width, height, numerator, over)
+    2 => backward_half_brick(width, height)
     else => Cell.diamond(width, height)
   }
 }

@@ -52,6 +52,11 @@ pub fn turned(cell: Cell, times: Int) -> Cell {
   if times == 0 { cell } else { turned(cell.turned(), times - 1) }
 }
 
+// The cell whose sides are (width, 0) and (-width / 2, height).
+pub fn backward_half_brick(width: F64, height: F64) -> Cell {
+  Cell(width, width, 120.0).stretched_to(2.0 * height)
+}
+
 // Each kind of cell that has a tile, after each number of turns.
 pub fn tiled_cells() -> List<Cell> {
   cells = [
@@ -62,6 +67,7 @@ pub fn tiled_cells() -> List<Cell> {
     Cell.drop(60.0, 80.0, 1, over: 2),
     Cell.drop(60.0, 80.0, 6, over: 10),
     Cell.brick(90.0, 30.0, 5, over: 6),
+    backward_half_brick(40.0, 30.0),
     Cell.diamond(60.0, 100.0),
     Cell.diamond(50.0, 50.0),
   ]

@@ -1,0 +1,26 @@
+import ../cell { Cell }
+import ../point { Point }
+import ../tile { Tile }
+import ./samples { backward_half_brick, tiled_cells }
+
+// Expects the page to be scaled by a factor along each axis, and the reported sides to follow it.
+fn expect_scaled(before: Cell, after: Cell, along_x: F64, along_y: F64) {
+  expect Tile(after).outline == Tile(before).outline
+  for (point, length) in [(Point(1, 0), after.a), (Point(0, 1), after.b)] {
+    (from, to) = (before.to_page(point), after.to_page(point))
+    expect to.x.is_near(from.x * along_x, 1e-12) and to.y.is_near(from.y * along_y, 1e-12)
+    expect length.is_near(to.x.hypot(to.y), 1e-12)
+  }
+}
+
+test "stretching moves places only along the page's y axis" {
+  cell = each(tiled_cells())
+  stretched = cell.stretched_to(75.0)
+  expect (Tile(stretched).width, Tile(stretched).height) == (Tile(cell).width, 75.0)
+  expect_scaled(cell, stretched, 1.0, 75.0 / Tile(cell).height)
+}
+
+test "a stretched hexagonal cell is a half brick that leans the same way" {
+  expect Cell(40.0, 40.0, 60.0).stretched_to(70.0) == Cell.brick(40.0, 35.0, 1, over: 2)
+  expect backward_half_brick(40.0, 20.0).degrees.is_near(135.0, 1e-12)
+}
