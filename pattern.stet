@@ -1,6 +1,6 @@
 // A wallpaper group on a cell that suits it.
 
-part copies, fold, placements, proofs/copies, proofs/placements
+part copies, fold, placements, roller, proofs/copies, proofs/placements
 
 import ./cell { Cell }
 import ./group { Group, all_keep, generate, has_mirrored_last, is_group, max_operations }

@@ -17,6 +17,9 @@ pub type Problem =
   | fraction_out_of_range
   | fraction_too_fine
   | no_tile
+  | impossible_circumference
+  | too_many_repeats
+  | size_out_of_range
 
 pub Problem is Shown {
   fn text(self) -> Text {
@@ -36,6 +39,9 @@ pub Problem is Shown {
       :fraction_out_of_range => "a drop's or a brick's fraction has to be at least 0 and below 1"
       :fraction_too_fine => "a drop's or a brick's denominator can be at most 1,000 in lowest terms"
       :no_tile => "this cell has no upright tile, so use a drop, a brick or a diamond"
+      :impossible_circumference => "a roller's circumference has to be finite and above 0"
+      :too_many_repeats => "more than a million repeats would go round the roller"
+      :size_out_of_range => "the fitted tile would be too large or too small for a float to hold"
     }
   }
 }

@@ -19,3 +19,11 @@ test "a refused width, height or fraction says what's wrong" {
   expect message(:fraction_too_fine)
     == "a drop's or a brick's denominator can be at most 1,000 in lowest terms"
 }
+
+test "a refused fit says what's wrong" {
+  expect message(:impossible_circumference)
+    == "a roller's circumference has to be finite and above 0"
+  expect message(:too_many_repeats) == "more than a million repeats would go round the roller"
+  expect message(:size_out_of_range)
+    == "the fitted tile would be too large or too small for a float to hold"
+}

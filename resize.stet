@@ -26,6 +26,16 @@ internal fn Cell.stretched_to(self, tile_height: F64) -> Cell {
   cell_of(repeat, @turns)
 }
 
+// Returns a square or hexagonal cell, scaled alike both ways.
+internal fn Cell.scaled_to(self, tile_height: F64) -> Cell {
+  if @repeat is some(repeat) {
+    return cell_of(Repeat { ..repeat, width: tile_height, height: tile_height }, @turns)
+  }
+
+  side = if @degrees == 90.0 or @is_sideways() { tile_height } else { tile_height / 3.0.sqrt() }
+  Cell { ..self, a: side, b: side }
+}
+
 // Whether the page's y axis runs along what was the cell's width before it was turned.
 fn Cell.is_sideways(self) -> Bool { @turns % 2 == 1 }
 

@@ -31,6 +31,7 @@ pub type PagePoint = cell.PagePoint
 pub type Pattern = pattern.Pattern
 pub type Point = point.Point
 pub type Problem = problem.Problem
+pub type RollerFit = pattern.RollerFit
 pub type Shape = shape.Shape
 pub type Tile = tile.Tile
 pub type TilePlace = tile.TilePlace

@@ -20,6 +20,12 @@ test "stretching moves places only along the page's y axis" {
   expect_scaled(cell, stretched, 1.0, 75.0 / Tile(cell).height)
 }
 
+test "scaling a square or hexagonal cell moves places alike both ways" {
+  cell = each(tiled_cells().filter(sample => sample.suits(:square) or sample.suits(:hexagonal)))
+  factor = 75.0 / Tile(cell).height
+  expect_scaled(cell, cell.scaled_to(75.0), factor, factor)
+}
+
 test "a stretched hexagonal cell is a half brick that leans the same way" {
   expect Cell(40.0, 40.0, 60.0).stretched_to(70.0) == Cell.brick(40.0, 35.0, 1, over: 2)
   expect backward_half_brick(40.0, 20.0).degrees.is_near(135.0, 1e-12)

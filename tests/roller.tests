@@ -1,0 +1,133 @@
+import ../cell { Cell, PageMatrix }
+import ../group { Group }
+import ../pattern { Pattern, RollerFit }
+import ../point { Point }
+import ../shape { Shape }
+import ../tile { Tile }
+import ../transform { Operation, Transform }
+import ./samples { turned }
+
+const least = 0.0.nextafter(1.0)
+
+fn fit(group: Group, cell: Cell, circumference: F64) -> RollerFit {
+  Pattern(group, cell).fit_to_roller(circumference)
+}
+
+fn described(fitted: RollerFit) -> Text {
+  tile = Tile(fitted.pattern.cell)
+  "{fitted.repeats} of {tile.width.round_to(9)} by {tile.height.round_to(9)}"
+}
+
+fn place_of(fitted: RollerFit, point: Point) -> Text {
+  place = fitted.pattern.cell.to_page(point)
+  "({place.x.round_to(9)}, {place.y.round_to(9)})"
+}
+
+test "a half-drop keeps its width and its placements" {
+  cell = Cell.drop(60.0, 80.0, 1, over: 2)
+  expect fit(:p1, cell, 640.0).repeats == 8 and fit(:p1, cell, 640.0).pattern.cell == cell
+
+  fitted = fit(:p1, cell, 660.0)
+  expect described(fitted) == "8 of 120 by 82.5"
+  expect place_of(fitted, Point(1, 0)) == "(60, 41.25)"
+  stroke = Shape.stroke([Point(6, 1, over: 8), Point(10, 1, over: 8)])
+  expect fitted.pattern.placements(stroke).map(listed => "{listed.transform}")
+    == ["(x+1, y-1)", "(x, y)"]
+}
+
+test "a brick's repeats are of its tile, and not of one row" {
+  fitted = fit(:p2, Cell.brick(90.0, 30.0, 1, over: 3), 672.0)
+  expect described(fitted) == "7 of 90 by 96"
+  expect place_of(fitted, Point(0, 1)) == "(30, 32)"
+}
+
+test "a damask's mirror stays upright" {
+  fitted = fit(:cm, Cell.diamond(60.0, 100.0), 630.0)
+  expect described(fitted) == "6 of 60 by 105"
+  expect place_of(fitted, Point(1, 0)) == "(30, 52.5)"
+  mirror = Transform { operation: Operation { xy: 1, yx: 1 } }
+  expect fitted.pattern.has(mirror)
+  expect fitted.pattern.cell.matrix(mirror)
+    == PageMatrix { a: -1.0, b: 0.0, c: 0.0, d: 1.0, e: 0.0, f: 0.0 }
+}
+
+test "a turned drop stays turned, and its columns go round the roller" {
+  fitted = fit(:p1, Cell.drop(60.0, 80.0, 1, over: 3).turned(), 648.0)
+  expect described(fitted) == "4 of 80 by 162"
+  expect place_of(fitted, Point(1, 0)) == "(-26.666666667, 54)"
+  expect Tile(fitted.pattern.cell).outline.points
+    == [Point(0, 0), Point(0, -1), Point(3, -2), Point(3, -1)]
+}
+
+test "a half rounds up, and there's always one repeat" {
+  cell = Cell(80.0, 60.0)
+  expect described(fit(:pm, cell, 150.0)) == "3 of 80 by 50"
+  expect described(fit(:pm, cell, 150.0.nextafter(0.0))) == "2 of 80 by 75"
+  expect described(fit(:pm, cell, 20.0)) == "1 of 80 by 20"
+  expect described(fit(:pm, cell.turned(), 150.0)) == "2 of 60 by 75"
+}
+
+test "a million repeats are the most" {
+  cell = Cell(80.0, 60.0)
+  expect fit(:pm, cell, each(60_000_000.0, 60_000_029.0)).repeats == 1_000_000
+  expect fit(:pm, cell, each(60_000_030.0, F64.max_value())) fails :too_many_repeats
+  expect fit(:pm, Cell(80.0, least), 640.0) fails :too_many_repeats
+}
+
+test "a circumference has to be finite and above 0" {
+  bad = each(0.0, -0.0, -640.0, F64.infinity(), F64.nan())
+  expect fit(:pm, Cell(80.0, 60.0), bad) fails :impossible_circumference
+  expect fit(:cm, Cell(50.0, 50.0, 80.0), bad) fails :impossible_circumference
+}
+
+test "a cell with no tile can't be fitted" {
+  expect fit(:cm, Cell(50.0, 50.0, 80.0), 640.0) fails :no_tile
+}
+
+test "a square keeps its width, unless a quarter turn or a slanted mirror ties it to the height" {
+  times = each(0..4)
+  (square, diamond) = (turned(Cell(50.0, 50.0), times), turned(Cell.diamond(50.0, 50.0), times))
+  expect described(fit(:p2, square, 620.0)) == "12 of 50 by 51.666666667"
+  expect described(fit(:pmm, square, 104.0)) == "2 of 50 by 52"
+  expect described(fit(:cmm, square, 104.0)) == "2 of 52 by 52"
+  expect described(fit(:p4, square, 104.0)) == "2 of 52 by 52"
+  expect described(fit(:cmm, diamond, 104.0)) == "2 of 50 by 52"
+  expect described(fit(:pmm, diamond, 104.0)) == "2 of 52 by 52"
+  expect described(fit(:p4, diamond, 104.0)) == "2 of 52 by 52"
+}
+
+test "a hexagonal cell keeps its width only in p1 and p2" {
+  cell = Cell(40.0, 40.0, each(60.0, 120.0))
+  (free, tied) = (each(Group.p1, Group.p2), each(Group.cm, Group.p3, Group.p6m))
+  expect described(fit(free, cell, 630.0)) == "9 of 40 by 70"
+  expect described(fit(tied, cell, 630.0)) == "9 of 40.414518843 by 70"
+  expect described(fit(free, cell.turned(), 656.0)) == "16 of 69.282032303 by 41"
+  expect described(fit(tied, cell.turned(), 656.0)) == "16 of 71.01408311 by 41"
+}
+
+test "a tile that only misses by a float's rounding is left as it is" {
+  cell = each(Cell(1.0, 0.1), Cell.brick(1.0, 0.1, 1, over: 3))
+  expect fit(:p1, cell, 0.3).pattern.cell == cell
+  expect fit(:p1, cell, 0.300000000000001).pattern.cell != cell
+}
+
+test "a size that a float can't hold is refused" {
+  expect fit(:p6, Cell(1e308, 1e308, 120.0).turned(), 1.4e308) fails :size_out_of_range
+  expect fit(:p1, Cell.drop(1e308, 80.0, 1, over: 2), each(640.0, 660.0)) fails :size_out_of_range
+
+  // A row would be a third of the least float, and then a tile one and a half of them.
+  expect fit(:p1, Cell.brick(1.0, 1.0, 1, over: 3), least) fails :size_out_of_range
+  expect fit(:p1, Cell(1.0, 2.0 * least), 3.0 * least) fails :size_out_of_range
+}
+
+test "a size that a float can hold is fitted, however far it is from the old one" {
+  expect fit(:p4, Cell(1e300, 1e300), least).pattern.cell == Cell(least, least)
+  expect fit(:pm, Cell(1.0, 6e307), F64.max_value()).pattern.cell
+    == Cell(1.0, F64.max_value() / 3.0)
+
+  endless = Cell.brick(1.0, 1e308, 1, over: 4)
+  expect Tile(endless).height == F64.infinity()
+  expect described(fit(:p1, endless, 640.0)) == "1 of 1 by 640"
+  expect described(fit(:p6, Cell(1.5e308, 1.5e308, 60.0).turned(), 41.0))
+    == "1 of 71.01408311 by 41"
+}
