@@ -1,3 +1,5 @@
+import random
+
 import ../cell { Cell, PageMatrix }
 import ../group { Group }
 import ../pattern { Pattern, RollerFit }
@@ -5,7 +7,7 @@ import ../point { Point }
 import ../shape { Shape }
 import ../tile { Tile }
 import ../transform { Operation, Transform }
-import ./samples { turned }
+import ./samples { Near, random_figure, shape_of, tiled_cells, turned }
 
 const least = 0.0.nextafter(1.0)
 
@@ -130,4 +132,76 @@ test "a size that a float can hold is fitted, however far it is from the old one
   expect described(fit(:p1, endless, 640.0)) == "1 of 1 by 640"
   expect described(fit(:p6, Cell(1.5e308, 1.5e308, 60.0).turned(), 41.0))
     == "1 of 71.01408311 by 41"
+}
+
+test "fitting changes nothing that's given in fractions of the cell" (seed: u64, near: Near) {
+  var rng = random.new(seed)
+  for group in Group.all {
+    cells = tiled_cells().filter(cell => cell.suits(group.lattice))
+    before = Pattern(group, cells[rng.below(cells.size)])
+    after = before.fit_to_roller(1.0 + 1000.0 * rng.float()).pattern
+    (old_tile, new_tile) = (Tile(before.cell), Tile(after.cell))
+    motif = shape_of(random_figure(edit rng, 6), over: 6)
+
+    expect after.group == group and after.operations == before.operations
+    expect after.fold(near.point()) == before.fold(near.point())
+    expect new_tile.outline == old_tile.outline and new_tile.area == old_tile.area
+    expect new_tile.place(near.point()) == old_tile.place(near.point())
+    expect after.placements(motif) == before.placements(motif)
+    expect after.copies(motif, new_tile.outline) == before.copies(motif, old_tile.outline)
+  }
+}
+
+// One of each kind of cell that has a tile. A width and a height may differ by more than a float
+// can hold.
+fn random_cells(edit rng: random.Rng) -> List<Cell> {
+  width = (1.0 + rng.float()) * 10.0.powi(rng.below(561) - 280)
+  height = (1.0 + rng.float()) * 10.0.powi(rng.below(561) - 280)
+  over = 2 + rng.below(999)
+  numerator = 1 + rng.below(over - 1)
+  cells = [
+    Cell(width, height),
+    Cell(width, width),
+    Cell(width, width, 60.0),
+    Cell(width, width, 120.0),
+    Cell.drop(width, height, numerator, over),
+    Cell.brick(width, height, numerator, over),
+    Cell.diamond(width, height),
+    Cell.diamond(width, width),
+  ]
+
+  times = rng.below(4)
+  cells.map(cell => turned(cell, times))
+}
+
+// Whether each symmetry takes level lines to level ones. A stretch along y would skew any other.
+fn can_stretch(pattern: Pattern) -> Bool {
+  pattern.operations.all(operation => pattern.cell.matrix(Transform { operation }).b.abs() < 1e-9)
+}
+
+fn expect_fitted(pattern: Pattern, circumference: F64, repeats: Int) {
+  fitted = pattern.fit_to_roller(circumference)
+  (before, after) = (Tile(pattern.cell), Tile(fitted.pattern.cell))
+  expect fitted.repeats == repeats
+  expect (after.height * F64(repeats) / circumference).is_near(1.0, 1e-15)
+  if can_stretch(pattern) {
+    expect after.width == before.width
+  } else {
+    expect (after.width / after.height).is_near(before.width / before.height, 1e-15)
+  }
+
+  again = fitted.pattern.fit_to_roller(circumference)
+  expect again.repeats == repeats and again.pattern.cell == fitted.pattern.cell
+}
+
+test "in any cell, whole tiles go round, and the width only changes where it has to" (seed: u64) {
+  var rng = random.new(seed)
+  for cell in random_cells(edit rng) {
+    for group in Group.all.filter(group => cell.suits(group.lattice)) {
+      repeats = [1, 1 + rng.below(20), 1 + rng.below(1_000_000), 1_000_000][rng.below(4)]
+      tiles = F64(repeats) + 0.999 * (rng.float() - 0.5)
+      expect_fitted(Pattern(group, cell), tiles * Tile(cell).height, repeats)
+      expect fit(group, cell, F64(repeats) * Tile(cell).height).pattern.cell == cell
+    }
+  }
 }
