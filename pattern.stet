@@ -1,6 +1,6 @@
 // A wallpaper group on a cell that suits it.
 
-part copies, fold, placements, roller, proofs/copies, proofs/placements
+part copies, fold, placements, roller, proofs/copies, proofs/placements, proofs/roller
 
 import ./cell { Cell }
 import ./group { Group, all_keep, generate, has_mirrored_last, is_group, max_operations }
@@ -10,9 +10,11 @@ import ./plane {
 }
 import ./point { Point, max_number }
 import ./problem { Problem }
+import ./repeat { is_length }
 import ./shape { Shape }
 import ./tile {
-  Tile, has_tile, outline_covers_tile, slid_spot, tile_is_within_corners, tiles_cover_once,
+  Tile, has_tile, have_one_frame, outline_covers_tile, slid_spot, tile_is_within_corners,
+  tiles_cover_once,
 }
 import ./transform { Handedness, Metric, Operation, Transform, identity }
 
@@ -23,6 +25,7 @@ pub type Pattern {
   pub readonly operations: List<Operation>,
 }
   claim @cell.suits(@group.lattice)
+  claim @operations == generate(generators_of(@group, @cell.degrees))
   claim @operations.size <= max_operations
   claim is_group(@operations)
   claim has_mirrored_last(@operations)
@@ -37,13 +40,16 @@ pub fn Pattern.new(group: Group, cell: Cell) -> Pattern fails Problem {
   claim if succeeds { result.group == group and identical(result.cell, cell) }
 
   if not cell.suits(group.lattice) { fail Problem.unsuitable_cell(group) }
+  Pattern { group, cell, operations: generate(generators_of(group, cell.degrees)) }
+}
 
+fn generators_of(group: Group, degrees: F64) -> List<Operation> {
   var generators = group.generators()
-  if group.lattice == :hexagonal and cell.degrees == 60.0 {
+  if group.lattice == :hexagonal and degrees == 60.0 {
     generators = generators.map(with_second_side_reversed)
   }
 
-  Pattern { group, cell, operations: generate(generators) }
+  generators
 }
 
 // A cell of 60 degrees is one of 120 whose second side points the other way.

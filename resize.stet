@@ -28,6 +28,10 @@ internal fn Cell.stretched_to(self, tile_height: F64) -> Cell {
 
 // Returns a square or hexagonal cell, scaled alike both ways.
 internal fn Cell.scaled_to(self, tile_height: F64) -> Cell {
+  claim every lattice: Lattice {
+    if tile_height >= 0.0 and @suits(lattice) { result.suits(lattice) }
+  }
+
   if @repeat is some(repeat) {
     return cell_of(Repeat { ..repeat, width: tile_height, height: tile_height }, @turns)
   }

@@ -15,6 +15,30 @@ pub data RollerFit { repeats: Int, pattern: Pattern }
 // its width if the group allows, and is otherwise scaled alike both ways. Nothing changes in
 // fractions of the cell, so no motif needs redrawing.
 pub fn Pattern.fit_to_roller(self, circumference: F64) -> RollerFit fails Problem {
+  claim never fails :unsuitable_cell(_)
+  claim (fails :impossible_circumference) == not is_length(circumference)
+  claim if is_length(circumference) { (fails :no_tile) == not has_tile(@cell) }
+  claim if is_length(circumference) and Tile(@cell) returns before {
+    tiles = circumference / before.height
+    if tiles >= 0.0 {
+      (fails :too_many_repeats) == (tiles >= 1_000_000.5)
+        and if succeeds { F64(result.repeats) == max(1.0, tiles.round()) }
+    }
+  }
+
+  claim if succeeds {
+    is_seamless(Tile(result.pattern.cell).height, circumference, result.repeats)
+  }
+
+  claim if succeeds { result.pattern.is_resized(self) }
+
+  // A tile that already fits is left alone.
+  claim if succeeds and Tile(@cell) returns before and is_length(before.width) {
+    if circumference / before.height == F64(result.repeats) {
+      identical(result.pattern.cell, @cell)
+    }
+  }
+
   if not (circumference > 0.0 and circumference.is_finite()) {
     fail Problem.impossible_circumference
   }
@@ -24,19 +48,48 @@ pub fn Pattern.fit_to_roller(self, circumference: F64) -> RollerFit fails Proble
   if goes_round(tile, circumference, repeats) { return RollerFit { repeats, pattern: self } }
 
   height = circumference / F64(repeats)
+  prove height >= 0.0
   stretched = @cell.stretched_to(height)
   cell = if stretched.suits(@group.lattice) { stretched } else { @cell.scaled_to(height) }
   if not goes_round(Tile(cell), circumference, repeats) { fail Problem.size_out_of_range }
   RollerFit { repeats, pattern: Pattern(@group, cell) }
 }
 
+// Whether that many heights make the circumference, to one part in 10^15.
+pub spec fn is_seamless(height: F64, circumference: F64, repeats: Int) -> Bool {
+  1 <= repeats <= 1_000_000
+    and (circumference / height - F64(repeats)).abs() <= 1e-15 * F64(repeats)
+}
+
+// Whether the two have the same group, operations and turns, and the same tile in fractions of the
+// cell.
+pub spec fn Pattern.is_resized(self, original: Pattern) -> Bool {
+  @group == original.group
+    and @operations == original.operations
+    and @cell.turns == original.cell.turns
+    and have_one_frame(@cell, original.cell)
+}
+
 fn nearest_repeats(tiles: F64) -> Int fails Problem {
-  max(1, tiles.round().to_int(high: max_repeats) else fail Problem.too_many_repeats)
+  claim if succeeds { 1 <= result <= max_repeats } else { fails :too_many_repeats }
+  claim if tiles >= 0.0 { fails == (tiles >= 1_000_000.5) }
+  claim if succeeds { F64(result) == max(1.0, tiles.round()) }
+
+  repeats = tiles.round().to_int(high: max_repeats) else fail Problem.too_many_repeats
+  max(1, repeats)
 }
 
 // Whether floats hold the tile's size, and that many of it make the circumference. It divides by
 // the height, since a product could overflow, and a tiny circumference / repeats loses digits.
 fn goes_round(tile: Tile, circumference: F64, repeats: Int) -> Bool {
+  claim if result and 1 <= repeats <= max_repeats {
+    is_seamless(tile.height, circumference, repeats)
+  }
+
+  claim if 1 <= repeats <= max_repeats and circumference / tile.height == F64(repeats) {
+    result == is_length(tile.width)
+  }
+
   0.0 < tile.width < F64.infinity()
     and (circumference / tile.height).is_near(F64(repeats), rounding * F64(repeats))
 }

@@ -8,6 +8,11 @@ pub spec fn has_tile(cell: Cell) -> Bool {
     or (cell.a == cell.b and (cell.degrees == 60.0 or cell.degrees == 120.0))
 }
 
+// Whether the cells have tiles whose sides are the same slides.
+pub spec fn have_one_frame(a: Cell, b: Cell) -> Bool {
+  has_tile(a) and unturned_frame(a) == unturned_frame(b) and a.turns == b.turns
+}
+
 // A place on an exact page. Each axis has a unit of its own, in which the cell's sides are whole.
 pub spec data ExactPlace { x: Int, y: Int }
 
