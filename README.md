@@ -61,6 +61,35 @@ draw 105,80 to 135,100
 Lines have no width here, and a wide pen's ink can reach the tile from a copy that misses it. So for
 such a pen, list the copies in a `cell.window` that goes half its width beyond the tile.
 
+## Round a roller
+A rotary screen prints along the page's y axis, and leaves a seam unless a whole number of tiles goes
+round it. `pattern.fit_to_roller(circumference)` gives the nearest number of `repeats`, and the
+`pattern` resized to suit. A half rounds up, and there's always at least one.
+
+```stet
+import tiles/wallpaper { Cell, Pattern, Tile }
+
+fn main() {
+  bricks = Pattern(:p2, Cell.brick(90.0, 30.0, 1, over: 3))
+  fit = bricks.fit_to_roller(672.0)
+  tile = Tile(fit.pattern.cell)
+  Console.print("{fit.repeats} repeats of {tile.width} by {tile.height}")
+}
+```
+```text
+7 repeats of 90 by 96
+```
+
+Nothing changes in fractions of the cell, so no motif needs redrawing, and a cell that already fits is
+left as it is. The tile keeps its width, except where that would skew the copies. In these patterns
+**the width is scaled as the height is,** so check it against your cloth:
+- p4, p4m, p4g, p3, p3m1, p31m, p6 and p6m.
+- cm and cmm, unless the cell is a diamond.
+- pm, pg, pmm, pmg and pgg, if the cell is a diamond.
+
+It fails with `:impossible_circumference` unless that's finite and above 0, with `:no_tile`, with
+`:too_many_repeats` above a million, or with `:size_out_of_range` if a float can't hold the fitted size.
+
 ## Groups and cells
 `Cell(a, b, degrees)` has two sides and the angle between them, which is 90 if you leave it out.
 `Pattern(group, cell)` fails with `:unsuitable_cell` unless the cell has exactly this shape:
@@ -180,6 +209,15 @@ coordinates is in both shapes, on a line or inside a polygon by the nonzero rule
 - `placements` lists just the copies that start in the tile, unmirrored where they can be, and fails
   only if there's no tile. Every copy in the plane is exactly one of them, moved by whole tiles.
 
+**Rollers**
+- Fitting keeps the group, the quarter turns, the operations, every fold, and the tile's outline, area
+  and places. A motif has the same placements, and the same copies in a window whenever `copies`
+  answers for both. That they keep their order and their listed symmetries is only tested.
+- The repeats are the float `circumference / tile.height` after `round`, or 1 if that's 0. A bad
+  circumference, a cell with no tile and too many repeats each get their own refusal, and nothing else
+  gets those. Both facts take it that the tile reports a height above 0, which is only tested.
+- The fitted cell always suits the group.
+
 **Numbers**
 - A point is exactly the fraction that you gave, and two points at one place are `==`. `Point` refuses
   only a denominator of 0, or a place that no point of the sizes above can hold.
@@ -196,6 +234,10 @@ out a panic inside those, or running out of time or memory.
 ## What's checked at run time
 `Pattern` tests that its generators make at most twelve operations, and no shear. It would panic, and
 not give a wrong answer. Tests build every group, the hexagonal ones at both angles.
+
+`fit_to_roller` measures the fitted tile on every call, and fails with `:size_out_of_range` if it
+misses. So it's proved that in any fit that it returns, the repeats times the tile's reported height
+make the circumference, to one part in 10^15.
 
 ## What's only tested
 - That each group is the one that it's named for. All seventeen are compared with the tables, as
@@ -215,3 +257,6 @@ not give a wrong answer. Tests build every group, the hexagonal ones at both ang
 - The order of the placements, and that each has the symmetry that `copies` lists. They're compared
   with the copies that reach the outline, in every group and each kind of cell, turned or not.
 - Which refusal a bad width, height or fraction gets.
+- That a fit isn't refused for its size, in every group and kind of cell from 10^-280 to 10^280.
+- That fitting keeps the tile's width wherever the group allows, and otherwise its proportions, and that
+  it leaves a cell that fits to a float's rounding as it is.

@@ -1,5 +1,5 @@
-// Between fractions of the cell and the page that an editor draws on. Nothing else in the package
-// rounds.
+// Between fractions of the cell and the page that an editor draws on. Nothing in fractions of the
+// cell is rounded anywhere else.
 //
 // The page has the cell's units and origin. Before any quarter turns, a cell that's given by its
 // sides and angle has the first along the x axis, and the second turned from that toward the y

@@ -26,6 +26,12 @@ test "the README's half-drop" {
   expect lines == ["105,0 to 135,20", "-15,0 to 15,20", "45,40 to 75,60", "105,80 to 135,100"]
 }
 
+test "the README's roller" {
+  fit = Pattern(:p2, Cell.brick(90.0, 30.0, 1, over: 3)).fit_to_roller(672.0)
+  sheet = Tile(fit.pattern.cell)
+  expect "{fit.repeats} repeats of {sheet.width} by {sheet.height}" == "7 repeats of 90 by 96"
+}
+
 test "steps of a billionth work a hundred million cells out" {
   p6m = Pattern(:p6m, Cell(1.0, 1.0, degrees: each(60.0, 120.0)))
   (over, far) = (999_999_999, 99_999_999_900_000_000)
