@@ -28,6 +28,7 @@ pub proof fn fitting_keeps_the_placements(pattern: Pattern, circumference: F64, 
   }
 
   if pattern.fit_to_roller(circumference) returns fit {
+    // The same argument goes both ways, so no placement is lost and none is gained.
     placements_carry_over(pattern, fit.pattern, motif)
     placements_carry_over(fit.pattern, pattern, motif)
   }
