@@ -152,13 +152,16 @@ test "fitting changes nothing that's given in fractions of the cell" (seed: u64,
   }
 }
 
-// One of each kind of cell that has a tile. A width and a height may differ by more than a float
-// can hold.
+// A width and a height may differ by more than a float can hold.
 fn random_cells(edit rng: random.Rng) -> List<Cell> {
   width = (1.0 + rng.float()) * 10.0.powi(rng.below(561) - 280)
   height = (1.0 + rng.float()) * 10.0.powi(rng.below(561) - 280)
   over = 2 + rng.below(999)
-  numerator = 1 + rng.below(over - 1)
+  cells_of(width, height, 1 + rng.below(over - 1), over, times: rng.below(4))
+}
+
+// One of each kind of cell that has a tile, turned so many times.
+fn cells_of(width: F64, height: F64, numerator: Int, over: Int, times: Int) -> List<Cell> {
   cells = [
     Cell(width, height),
     Cell(width, width),
@@ -170,7 +173,6 @@ fn random_cells(edit rng: random.Rng) -> List<Cell> {
     Cell.diamond(width, width),
   ]
 
-  times = rng.below(4)
   cells.map(cell => turned(cell, times))
 }
 
@@ -202,6 +204,29 @@ test "in any cell, whole tiles go round, and the width only changes where it has
       tiles = F64(repeats) + 0.999 * (rng.float() - 0.5)
       expect_fitted(Pattern(group, cell), tiles * Tile(cell).height, repeats)
       expect fit(group, cell, F64(repeats) * Tile(cell).height).pattern.cell == cell
+    }
+  }
+}
+
+test "at the ends of a float's range, a fit is either a real cell or refused for its size" {
+  lengths = [least, 7.0 * least, F64.smallest_normal(), 3.0, 1e308, F64.max_value()]
+  (width, height, circumference) = (each(lengths), each(lengths), each(lengths))
+  for cell in cells_of(width, height, 999, over: 1000, times: each(0, 1)) {
+    expect Tile(cell).height > 0.0
+    for group in Group.all.filter(group => cell.suits(group.lattice)) {
+      if circumference / Tile(cell).height > 2e6 {
+        expect fit(group, cell, circumference) fails :too_many_repeats
+        continue
+      }
+
+      fitted = fit(group, cell, circumference) catch :size_out_of_range {
+        expect circumference != 3.0 or Tile(cell).width == F64.infinity()
+        continue
+      }
+
+      (after, tile) = (fitted.pattern.cell, Tile(fitted.pattern.cell))
+      expect [after.a, after.b, tile.width, tile.height].all(size => 0.0 < size < F64.infinity())
+      expect (circumference / tile.height / F64(fitted.repeats)).is_near(1.0, 1e-15)
     }
   }
 }
