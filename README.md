@@ -180,7 +180,8 @@ about 10 ms.
 - `copies` lists every copy that shares a point with the window, and no other. Each one's transform
   is a symmetry of the pattern, and is unmirrored if any that makes that copy is.
 - No two listed copies put all of the motif's points in the same places, so a point on a mirror or a
-  center is never listed twice.
+  center is never listed twice. It has to be exactly there, and `snap` can move it a step off. A shape
+  whose points only swap places, such as a square turned about its center, is listed once for each way.
 - Without `max_tries`, it doesn't refuse a motif and a window whose points are within a hundred
   million cells of the origin, and have even denominators of at most a billion.
 - `meets` is true exactly when two shapes share a point. `moved` moves each point exactly, and fails
@@ -211,12 +212,18 @@ coordinates is in both shapes, on a line or inside a polygon by the nonzero rule
 
 **Rollers**
 - Fitting keeps the group, the quarter turns, the operations, every fold, and the tile's outline, area
-  and places. A motif has the same placements, and the same copies in a window whenever `copies`
-  answers for both. That they keep their order and their listed symmetries is only tested.
-- The repeats are the float `circumference / tile.height` after `round`, or 1 if that's 0. A bad
-  circumference, a cell with no tile and too many repeats each get their own refusal, and nothing else
-  gets those. Both facts take it that the tile reports a height above 0, which is only tested.
-- The fitted cell always suits the group.
+  and places. The fitted cell suits the group.
+- A motif has the same placements after fitting. It has the same copies in a window too, unless `copies`
+  refuses. That they keep their order and their listed symmetries is only tested.
+- The repeats are `circumference / tile.height` to the nearest whole number, and at least 1. A half
+  rounds up, but the division is in floats, so a half on paper can round down. A tile of 86.4 goes round
+  648 seven times, and not eight.
+- A bad circumference, a cell with no tile and more than a million repeats each get their own refusal,
+  which nothing else gets.
+
+These rules don't promise that you get a fit: that ordinary sizes never fail with `:size_out_of_range`
+is only tested. So are the tile's `width` and `height`, on which the repeats depend. That a fit leaves
+no seam is checked at run time, as below.
 
 **Numbers**
 - A point is exactly the fraction that you gave, and two points at one place are `==`. `Point` refuses
@@ -235,9 +242,8 @@ out a panic inside those, or running out of time or memory.
 `Pattern` tests that its generators make at most twelve operations, and no shear. It would panic, and
 not give a wrong answer. Tests build every group, the hexagonal ones at both angles.
 
-`fit_to_roller` measures the fitted tile on every call, and fails with `:size_out_of_range` if it
-misses. So it's proved that in any fit that it returns, the repeats times the tile's reported height
-make the circumference, to one part in 10^15.
+`fit_to_roller` checks on every call that the repeats times the fitted tile's `height` make the
+circumference, to one part in 10^15. If they don't, it fails with `:size_out_of_range`.
 
 ## What's only tested
 - That each group is the one that it's named for. All seventeen are compared with the tables, as
