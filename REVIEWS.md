@@ -45,3 +45,44 @@ README.md or NOTES.md allows each of these, but a user could be hurt. The likeli
 6. **How should an editor save a fitted cell of 120 degrees?** p1 on `Cell(40.0, 40.0, 120.0)`, fitted
    to 630, is a backward brick that no constructor makes. Rebuilt from its `a`, `b` and `degrees`, it
    fails with `:no_tile`. The editor has to keep the old cell and the roller, and fit again.
+
+## 2027-01-08, at 1ee6cf3
+No bug found. The review above was mostly of fitting and extreme numbers, so this one looked elsewhere.
+
+### What was tried
+- 8,500 calls of `copies` and `placements` from a separate program, against a search in Python with its
+  own table of the groups and its own geometry. All 167,892 copies agreed, in their printed transforms,
+  handedness and page matrices. That covered every group and kind of cell, after up to five fits and
+  turns in a row. The shapes had holes, crossings, retraced edges and points on mirrors and centers. The
+  windows were such shapes, tiles' outlines, and viewports, some reversed or with no width.
+- The project's 135 tests as JavaScript and as Wasm, for an editor in a browser. All passed.
+- Folded points, shapes, copies and tile places as keys of a `Set`, and releasing the separate program.
+- `max_tries` at its edge and on a huge viewport, and `snap` at ties and with an `over` of 0 or below.
+- Times. The benchmark is as fast as before the last two tickets. Steps of 10^-17 only double the time
+  of `copies`. At 999/1000, `placements` takes about 13 ms in a drop or a brick at each turn, and
+  `copies` takes 1.5 s for the drop's outline.
+
+### For the owner to decide
+No rule forbids these, but a user could be hurt. They add to the six above, which are still open.
+
+1. **Should `snap` break a tie the same way in every repeat?** On `Cell(64.0, 64.0)` with the demo's
+   `over: 12_000`, every odd pixel is halfway between two steps. So places that the group carries onto
+   each other can snap to points that it doesn't, and a click on a dot's copy doesn't fold to the dot.
+   - In p1, (1, 0) and (−63, 0) are one cell apart, but fold to (47/3000, 0) and (187/12000, 0).
+   - In pm, (1, 0) and (63, 0) are mirror images, and differ in the same way.
+2. **Should a fit warn when it crushes the design?** p2 on `Cell.brick(90.0, 30.0, 33, over: 100)`, a
+   third typed as 33%, has a tile 3,000 high. On README.md's roller of 672 it's fitted with no warning,
+   and its rows go from 30 to 6.72 high, where a true third gives 32. The ticket asks for one repeat at
+   least. Fits also add up: pm on `Cell(80.0, 640.0)` is 820 high on a roller of 820, but 410 if it was
+   fitted to 1,018 first. README.md doesn't say to fit from the original each time.
+3. **How should an editor save any drop, brick, diamond or turned cell?** This widens 6 above. A `Cell`
+   doesn't report its kind, width, height, fraction or turns, and `a`, `b` and `degrees` don't rebuild it.
+   Rebuilt from those, `Cell.drop(60.0, 80.0, 1, over: 2)` has no tile. `Cell.diamond(50.0, 50.0)` is
+   still accepted by p4m, but lies at 45 degrees to the old one, with a tile of 35.36 and not 50.
+4. **Does `copies` have to be quick for a large, fine motif in a small window?** In p6m on
+   `Cell(5.0, 5.0, 120.0)`, take a stroke of 2,000 points round a circle of radius 50 cells. The viewport
+   from (0, 0) to (1, 1) has 1,136 copies, which take 9 s. NOTES.md says that every cell in the bounds is
+   tried, but README.md only warns of long diagonal shapes and flat cells.
+5. **Should a refusal say that a drop or a brick suits only p1 and p2?** cm rightly refuses
+   `Cell.drop(4.0, 5.0, 3, over: 5)`, but says "cm needs a cell with equal sides", and the cell reports
+   sides of 5 and 5. No other size would help, and the message doesn't suggest a diamond.
