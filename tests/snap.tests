@@ -1,6 +1,10 @@
+import random
+
 import ../cell { Cell, PagePoint }
 import ../pattern { Pattern }
 import ../point { Point }
+import ../transform { Transform, identity }
+import ./samples { backward_half_brick, turned }
 
 fn snapped(cell: Cell, x: F64, y: F64, over: Int) -> Point { cell.snap(PagePoint { x, y }, over) }
 
@@ -22,4 +26,67 @@ test along_square {
   320.0, 41.0   => "(769/6000, 0)"
   320.0, 361.0  => "(6769/6000, 0)"
   320.0, -279.0 => "(-5231/6000, 0)"
+}
+
+// One of each kind of cell, in any unit, and turned or not.
+fn random_cells(edit rng: random.Rng) -> List<Cell> {
+  unit = 10.0.powi([-1, rng.below(401) - 200][rng.below(2)])
+  (width, height) = (F64(1 + rng.below(999)) * unit, F64(1 + rng.below(999)) * unit)
+  degrees = F64(10 + rng.below(1781)) / 10.0
+  over = 2 + rng.below(999)
+  numerator = 1 + rng.below(over - 1)
+  cells = [
+    Cell(width, height, degrees),
+    Cell(width, width, degrees),
+    Cell(width, height),
+    Cell(width, width),
+    Cell(width, width, 60.0),
+    Cell(width, width, 120.0),
+    Cell.drop(width, height, numerator, over),
+    Cell.brick(width, height, numerator, over),
+    backward_half_brick(width, height),
+    Cell.diamond(width, height),
+    Cell.diamond(width, width),
+  ]
+
+  times = rng.below(4)
+  cells.map(cell => turned(cell, times))
+}
+
+fn within(edit rng: random.Rng, reach: Int) -> Int { rng.below(2 * reach + 1) - reach }
+
+test "each coordinate goes to its nearest step, and from halfway to the even one" (seed: u64) {
+  var rng = random.new(seed)
+  for cell in random_cells(edit rng) {
+    // These steps are no multiple of 12, so mirrors play no part.
+    over = 12 * within(edit rng, 1000) + 1 + rng.below(11)
+    reach = over.abs() * 10.pow(rng.below(4))
+    for _ in 0..20 {
+      // These are in thousandths of a step.
+      x = 1000 * within(edit rng, reach) + [0, 499, 500, 501][rng.below(4)]
+      y = 1000 * within(edit rng, reach) + [0, 499, 500, 501][rng.below(4)]
+      expect cell.snap(cell.to_page(Point(x, y, 1000 * over)), over)
+        == Point(whole_steps(x), whole_steps(y), over)
+    }
+  }
+}
+
+fn whole_steps(thousandths: Int) -> Int {
+  thousandths.mul_div(1, 1000, :half_even) else panic("the divisor is positive")
+}
+
+test "in an even number of steps, places that are whole cells apart stay so" (seed: u64) {
+  var rng = random.new(seed)
+  for cell in random_cells(edit rng) {
+    over = [2, 12, -12][rng.below(3)] * (1 + rng.below(1000))
+    for _ in 0..20 {
+      halves = 2 * over.abs()
+      from = cell.to_page(Point(within(edit rng, halves), within(edit rng, halves), halves))
+      reach = 10.pow(rng.below(7))
+      (column, row) = (within(edit rng, reach), within(edit rng, reach))
+      slide = cell.to_page(Point(column, row))
+      expect snapped(cell, from.x + slide.x, from.y + slide.y, over)
+        == Transform { operation: identity, column, row }.apply(cell.snap(from, over))
+    }
+  }
 }
