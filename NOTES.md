@@ -17,6 +17,8 @@ None.
 8. Every copy in the plane is exactly one placement moved by whole tiles.
 9. A whole number of fitted tiles goes round the roller.
 10. Fitting changes nothing that's given in fractions of the cell.
+11. In an even number of steps, places that are whole cells apart snap to points that are the same
+    whole cells apart. README.md says where floats can't keep this.
 
 ## Other rules
 - cm and cmm take a rhombus, so that in every group the slides are exactly the whole cells. The

@@ -155,6 +155,21 @@ angle, or with equal sides at 60 or 120 degrees. For any other, these fail with 
 | `tile.place(point)` | The point's place after moving by whole tiles. Its `x` and `y` are exact `Fraction`s of the width and height, from 0 to below 1. |
 | `pattern.placements(motif)` | The copies whose first point is in the tile, leaving out its two far edges. They're merged and ordered as in `copies`. |
 
+## Snapping
+`snap` rounds each coordinate to its nearest step. One that's halfway goes to the even step, counted
+from the origin. So if `over` is even, places that are whole cells apart snap to points that are the
+same whole cells apart.
+
+"Halfway" is to a float's rounding. At (x, y) in fractions of the cell, the tolerance is
+8ε · (|x| + |y| + 4) cells, where ε is 2.2 · 10^-16. That's 7 · 10^-15 of a cell at the origin.
+- If the second side of a `Cell(a, b, degrees)` leans across more than one column, the tolerance is
+  that many times as large. If 10^13 steps make less than 4 cells, they take the place of the 4.
+- A tie is never allowed more than 1/16 of a step. So ties are found out to 10^13 steps from the
+  origin, divided by any such lean. Beyond that, one may go to either step.
+- Two places that are whole cells apart can still snap a step apart, if only one of them is within its
+  tolerance. That can happen to a place that you work out from one many cells further out, since it
+  keeps the far one's error. So snap first, and move the exact point.
+
 ## Sizes
 A point's numerators and its even common denominator go up to 10^18, and a call that needs more fails
 with `:out_of_range`. Steps of a billionth work out to a hundred million cells from the origin.
@@ -258,6 +273,7 @@ circumference, to one part in 10^15. If they don't, it fails with `:size_out_of_
 - The four calls for the page. That includes that `cell.window` covers its viewport and little more,
   and that a symmetry's matrix is rigid, in tiny, huge, long, tall and nearly flat cells.
   Drops, bricks, diamonds and turned cells are tested for the same.
+- How `snap` breaks ties, which is compared with exact rounding in every kind of cell, turned or not.
 - That a turn changes no operation, fold or copy.
 - The floats that cells and tiles report, and that a tile's outline and places agree with `to_page`.
 - The order of the placements, and that each has the symmetry that `copies` lists. They're compared

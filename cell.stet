@@ -1,6 +1,6 @@
 // The parallelogram that a pattern repeats.
 
-part page, repeat_page, resize
+part page, repeat_page, resize, snap
 
 import ./group { Lattice }
 import ./point { Point }

@@ -1,5 +1,5 @@
 // Between fractions of the cell and the page that an editor draws on. Nothing in fractions of the
-// cell is rounded anywhere else.
+// cell is rounded anywhere but here and in snap.stet.
 //
 // The page has the cell's units and origin. Before any quarter turns, a cell that's given by its
 // sides and angle has the first along the x axis, and the second turned from that toward the y
@@ -23,15 +23,6 @@ pub fn Cell.to_page(self, point: Point) -> PagePoint {
 
   denominator = F64(point.denominator())
   @place(F64(point.x) / denominator, F64(point.y) / denominator).turned(@turns)
-}
-
-// Returns the point at a place on the page, with each coordinate rounded to a multiple of 1 / over.
-// A multiple of 12 keeps every center of rotation on that grid.
-pub fn Cell.snap(self, place: PagePoint, over: Int) -> Point fails Problem {
-  if not (place.x.is_finite() and place.y.is_finite()) { fail Problem.not_finite }
-
-  (x, y) = @fractions(@unturned(place))
-  Point(nearest(x * F64(over)), nearest(y * F64(over)), over)
 }
 
 fn nearest(number: F64) -> Int fails Problem {

@@ -90,3 +90,21 @@ test "in an even number of steps, places that are whole cells apart stay so" (se
     }
   }
 }
+
+test "a place that misses a tie by more than the tolerance goes to its nearest step" {
+  expect along_square(64.0, 1.0 - 4e-13) == "(47/3000, 0)"
+  expect along_square(64.0, 1.0 - 5e-13) == "(187/12000, 0)"
+}
+
+test "a tie keeps its step when it's brought back by a row of a tall, slanted cell" {
+  cell = Cell(1.0, 1000.0, 45.0)
+  n = each(0..50)
+  (from, row) = (cell.to_page(Point(4 * n + 1, 200, over: 200)), cell.to_page(Point(0, 1)))
+  expect snapped(cell, from.x - row.x, from.y - row.y, 100) == Point(2 * n, 0, over: 100)
+}
+
+test "a place on an odd step stays there, where floats can barely tell steps apart" {
+  cell = Cell(64.0, 64.0)
+  point = each(Point((1 << 51) + 1, 1, over: 1 << 20), Point(3, 1, over: 12 << 50))
+  expect cell.snap(cell.to_page(point), point.denominator()) == point
+}
