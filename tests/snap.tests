@@ -108,3 +108,22 @@ test "a place on an odd step stays there, where floats can barely tell steps apa
   point = each(Point((1 << 51) + 1, 1, over: 1 << 20), Point(3, 1, over: 12 << 50))
   expect cell.snap(cell.to_page(point), point.denominator()) == point
 }
+
+test "a dot that's drawn on a mirror isn't doubled" {
+  p3m1 = Pattern(:p3m1, Cell(60.0, 60.0, 120.0))
+  x = each(0.0, 30.0)
+  for y in 0..1000 {
+    expect p3m1.orbit(snapped(p3m1.cell, x, F64(y), 1200)).size <= 3
+  }
+
+  expect p3m1.orbit(snapped(p3m1.cell, x, 1.0, 1200)).size == 3
+}
+
+test "a place on a hexagonal cell's mirror snaps along it, and one beside it doesn't" {
+  cell = Cell(60.0, 60.0, 120.0)
+  expect "{snapped(cell, 0.0, 1.0, 1200)}" == "(1/100, 1/50)"
+  expect "{snapped(cell, 30.0, 1.0, 1200)}" == "(51/100, 1/50)"
+  expect "{snapped(cell, 0.01, 1.0, 1200)}" == "(1/100, 23/1200)"
+  expect "{snapped(cell.turned(), -1.0, 0.0, 1200)}" == "(1/100, 1/50)"
+  expect "{snapped(Cell(60.0, 60.0, 60.0), 0.0, 1.0, 1200)}" == "(-1/100, 1/50)"
+}
