@@ -1,9 +1,10 @@
 import random
 
 import ../cell { Cell, PagePoint }
+import ../group { Group }
 import ../pattern { Pattern }
 import ../point { Point }
-import ../transform { Transform, identity }
+import ../transform { Operation, Transform, identity }
 import ./samples { backward_half_brick, turned }
 
 fn snapped(cell: Cell, x: F64, y: F64, over: Int) -> Point { cell.snap(PagePoint { x, y }, over) }
@@ -126,4 +127,64 @@ test "a place on a hexagonal cell's mirror snaps along it, and one beside it doe
   expect "{snapped(cell, 0.01, 1.0, 1200)}" == "(1/100, 23/1200)"
   expect "{snapped(cell.turned(), -1.0, 0.0, 1200)}" == "(1/100, 1/50)"
   expect "{snapped(Cell(60.0, 60.0, 60.0), 0.0, 1.0, 1200)}" == "(-1/100, 1/50)"
+}
+
+// The mirrored operations of every group that the cell suits.
+fn reflections(cell: Cell) -> List<Operation> {
+  groups = Group.all.filter(group => cell.suits(group.lattice))
+  operations = groups.flat_map(group => Pattern(group, cell).operations)
+  Set.of(operations).keys().filter(operation => operation.handedness() == :mirrored)
+}
+
+fn is_on_mirror(point: Point, reflection: Operation) -> Bool {
+  reflection.image(point) == identity.image(point)
+}
+
+// Searches the grid around a place that's given in eighths of a step. Of the points on all of the
+// place's mirrors, it returns the nearest, and then the one with the fewest odd coordinates.
+fn search(mirrored: [Operation], x: Int, y: Int, over: Int) -> Point? {
+  mirrors = mirrored.filter(each => is_on_mirror(Point(x, y, 8 * over), each))
+  around = List.filled_by(25, n => (x / 8 + n % 5 - 2, y / 8 + n / 5 - 2))
+  kept = around.filter(((i, j)) => mirrors.all(each => is_on_mirror(Point(i, j, over), each)))
+  best = try kept.min_by(((i, j)) => {
+    ((8 * i - x).pow(2) + (8 * j - y).pow(2), i.floor_mod(2) + j.floor_mod(2))
+  })
+
+  Point(best.0, best.1, over)
+}
+
+// Every mirror runs one of these ways, through a point in twelfths of the cell.
+const directions = [(1, 0), (0, 1), (1, 1), (1, -1), (1, 2), (2, 1), (1, -2), (2, -1)]
+
+test "a place goes to the nearest point on all of its mirrors, and no other line draws it" (
+  seed: u64,
+) {
+  var rng = random.new(seed)
+  for cell in random_cells(edit rng) {
+    mirrored = reflections(cell)
+    twelfth = [1, -1, 100, 1 + rng.below(10_000)][rng.below(4)]
+    (over, reach) = (12 * twelfth, 12 * 10.pow(rng.below(6)))
+    for (across, up) in directions {
+      along = within(edit rng, [0, 20, 8 * over.abs()][rng.below(3)])
+      x = 8 * twelfth * within(edit rng, reach) + along * across
+      y = 8 * twelfth * within(edit rng, reach) + along * up
+      expect search(mirrored, x, y, over) == cell.snap(cell.to_page(Point(x, y, 8 * over)), over)
+    }
+  }
+}
+
+test "a place stays on its mirrors, even in steps that floats can't tell apart" (seed: u64) {
+  var rng = random.new(seed)
+  for cell in random_cells(edit rng) {
+    mirrored = reflections(cell)
+    digits = rng.below(12)
+    (over, reach) = (12 * 10.pow(15 - digits), 12 * 10.pow(digits))
+    for (across, up) in directions {
+      along = within(edit rng, [0, 84][rng.below(2)])
+      (x, y) = (7 * within(edit rng, reach), 7 * within(edit rng, reach))
+      before = Point(x + along * across, y + along * up, over: 84)
+      after = cell.snap(cell.to_page(before), over)
+      expect mirrored.all(each => is_on_mirror(after, each) or not is_on_mirror(before, each))
+    }
+  }
 }
