@@ -18,7 +18,8 @@ None.
 9. A whole number of fitted tiles goes round the roller.
 10. Fitting changes nothing that's given in fractions of the cell.
 11. In an even number of steps, places that are whole cells apart snap to points that are the same
-    whole cells apart. README.md says where floats can't keep this.
+    whole cells apart. README.md says where floats can't keep this rule or the next.
+12. In a multiple of 12 steps, a place on a mirror is still on it after snapping.
 
 ## Other rules
 - cm and cmm take a rhombus, so that in every group the slides are exactly the whole cells. The
@@ -28,8 +29,6 @@ None.
 - A copy that only touches the window reaches it.
 - `copies` tries every cell in the shapes' bounds, and `max_tries` counts those. So its time grows with
   the square of a diagonal shape's length, and a stroke of 10,000 cells takes 10 s.
-- `snap` rounds each coordinate by itself, so a place that's exactly on a mirror can land one step off
-  it, and is then listed on both sides.
 - A drop's or a brick's fraction is judged by its value, so -1/-2 and 2/4 are both 1/2. By 0, the cell
   is `==` to its rectangle. By any other fraction it suits only p1 and p2, whatever it measures.
 - The sides and angle that a drop, a brick or a diamond reports are rounded, and decide nothing. At

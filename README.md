@@ -160,12 +160,18 @@ angle, or with equal sides at 60 or 120 degrees. For any other, these fail with 
 from the origin. So if `over` is even, places that are whole cells apart snap to points that are the
 same whole cells apart.
 
-"Halfway" is to a float's rounding. At (x, y) in fractions of the cell, the tolerance is
-8ε · (|x| + |y| + 4) cells, where ε is 2.2 · 10^-16. That's 7 · 10^-15 of a cell at the origin.
+If `over` is a multiple of 12, a place on a mirror of any group that the cell suits goes to the nearest
+point that's on both the grid and that mirror. From halfway between two, it goes to the one whose
+coordinates are both even steps. A place where mirrors cross stays on them all.
+
+"Halfway" and "on a mirror" are to a float's rounding. At (x, y) in fractions of the cell, the tolerance
+is 8ε · (|x| + |y| + 4) cells, where ε is 2.2 · 10^-16. That's 7 · 10^-15 of a cell at the origin.
 - If the second side of a `Cell(a, b, degrees)` leans across more than one column, the tolerance is
   that many times as large. If 10^13 steps make less than 4 cells, they take the place of the 4.
 - A tie is never allowed more than 1/16 of a step. So ties are found out to 10^13 steps from the
   origin, divided by any such lean. Beyond that, one may go to either step.
+- A place stays on its mirrors out to 10^11 cells from the origin, however fine the steps. Beyond that,
+  the tolerance grows too wide to tell mirrors apart, and in the end every place goes to a twelfth.
 - Two places that are whole cells apart can still snap a step apart, if only one of them is within its
   tolerance. That can happen to a place that you work out from one many cells further out, since it
   keeps the far one's error. So snap first, and move the exact point.
@@ -195,8 +201,9 @@ about 10 ms.
 - `copies` lists every copy that shares a point with the window, and no other. Each one's transform
   is a symmetry of the pattern, and is unmirrored if any that makes that copy is.
 - No two listed copies put all of the motif's points in the same places, so a point on a mirror or a
-  center is never listed twice. It has to be exactly there, and `snap` can move it a step off. A shape
-  whose points only swap places, such as a square turned about its center, is listed once for each way.
+  center is never listed twice. It has to be exactly there, and that `snap` keeps it there is only
+  tested. A shape whose points only swap places, such as a square turned about its center, is listed
+  once for each way.
 - Without `max_tries`, it doesn't refuse a motif and a window whose points are within a hundred
   million cells of the origin, and have even denominators of at most a billion.
 - `meets` is true exactly when two shapes share a point. `moved` moves each point exactly, and fails
@@ -274,6 +281,7 @@ circumference, to one part in 10^15. If they don't, it fails with `:size_out_of_
   and that a symmetry's matrix is rigid, in tiny, huge, long, tall and nearly flat cells.
   Drops, bricks, diamonds and turned cells are tested for the same.
 - How `snap` breaks ties, which is compared with exact rounding in every kind of cell, turned or not.
+- That `snap` keeps a place on its mirrors, which is compared with a search of the grid in those cells.
 - That a turn changes no operation, fold or copy.
 - The floats that cells and tiles report, and that a tile's outline and places agree with `to_page`.
 - The order of the placements, and that each has the symmetry that `copies` lists. They're compared

@@ -10,13 +10,22 @@ const rounding = 8.0 * F64.epsilon()
 const max_tie_tolerance = 1.0 / 16.0
 
 // Returns the point at a place on the page, with each coordinate rounded to a multiple of 1 / over,
-// and a tie to the even one. A multiple of 12 keeps every center of rotation on that grid.
+// and a tie to the even one. A multiple of 12 keeps every center of rotation on that grid, and
+// takes a place on a mirror of any group that the cell suits to the nearest point on that mirror.
 pub fn Cell.snap(self, place: PagePoint, over: Int) -> Point fails Problem {
   if not (place.x.is_finite() and place.y.is_finite()) { fail Problem.not_finite }
 
   (x, y) = @fractions(@unturned(place))
   tolerance = @tolerance_at(x, y, over)
-  Point(nearest_step(x, over, tolerance), nearest_step(y, over, tolerance), over)
+  steps = (nearest_step(x, over, tolerance), nearest_step(y, over, tolerance))
+  if over == 0 or over % 12 != 0 { return Point(steps.0, steps.1, over) }
+
+  match @mirrors().filter(mirrors => mirrors.pass_near(x, y, tolerance)) {
+    [] => Point(steps.0, steps.1, over)
+    [mirrors] => mirrors.point_on(nearest(mirrors.position(x, y)), steps, over)
+    // Mirrors only cross at twelfths of the cell.
+    else => Point(nearest(12.0 * x), nearest(12.0 * y), over: 12)
+  }
 }
 
 // Returns how far rounding may have moved either fraction, in cells.
@@ -36,4 +45,53 @@ fn nearest_step(cells: F64, over: Int, tolerance: F64) -> Int fails Problem {
   halfway = steps.floor() + 0.5
   is_tie = steps.is_near(halfway, min(tolerance * F64(over).abs(), max_tie_tolerance))
   nearest(if is_tie { halfway.round_half_even() } else { steps })
+}
+
+type Weight = Int where -2 <= it <= 2
+type Parts = Int where 1 <= it <= 4
+
+// Parallel mirrors, one for each whole number n, on which of_x * x + of_y * y is n / parts.
+data Mirrors { of_x: Weight, of_y: Weight, parts: Parts = 1 } where of_x == 1 or of_y == 1
+
+// Returns the mirrors of all the groups that the cell suits.
+fn Cell.mirrors(self) -> List<Mirrors> {
+  if @suits(:hexagonal) {
+    steep = if @degrees == 60.0 { 2 } else { -2 }
+    across_sides = [Mirrors { of_x: steep, of_y: 1 }, Mirrors { of_x: 1, of_y: steep }]
+    return along_sides(1, 1) + along_diagonals(1) + across_sides
+  }
+
+  // pmg has mirrors at quarters of the first side, and p4g halfway between the diagonals.
+  if @suits(:square) { return along_sides(4, 2) + along_diagonals(2) }
+  if @suits(:rectangular) { return along_sides(4, 2) }
+  if @suits(:rhombic) { along_diagonals(1) } else { [] }
+}
+
+fn along_sides(x_parts: Parts, y_parts: Parts) -> List<Mirrors> {
+  [Mirrors { of_x: 1, of_y: 0, parts: x_parts }, Mirrors { of_x: 0, of_y: 1, parts: y_parts }]
+}
+
+fn along_diagonals(parts: Parts) -> List<Mirrors> {
+  [Mirrors { of_x: 1, of_y: 1, parts }, Mirrors { of_x: -1, of_y: 1, parts }]
+}
+
+// This is n on the nth mirror.
+fn Mirrors.position(self, x: F64, y: F64) -> F64 { (F64(@of_x) * x + F64(@of_y) * y) * F64(@parts) }
+
+fn Mirrors.pass_near(self, x: F64, y: F64, tolerance: F64) -> Bool {
+  position = @position(x, y)
+  position.is_near(position.round(), tolerance * F64(@parts))
+}
+
+// Returns the point of the nth mirror that's nearest to a place on it, given the place's nearest
+// steps. Along a mirror, one coordinate moves a step at a time, and the other follows from it.
+fn Mirrors.point_on(self, n: Int, steps: (Int, Int), over: Int) -> Point fails Problem {
+  total = i128(n) * (over / @parts)
+  if @of_y == 1 {
+    y = Int.of(total - i128(steps.0) * @of_x) else fail Problem.out_of_range
+    return Point(steps.0, y, over)
+  }
+
+  x = Int.of(total - i128(steps.1) * @of_y) else fail Problem.out_of_range
+  Point(x, steps.1, over)
 }

@@ -188,3 +188,13 @@ test "a place stays on its mirrors, even in steps that floats can't tell apart" 
     }
   }
 }
+
+test "a place that misses a mirror by more than the tolerance isn't drawn to it" {
+  cell = Cell(60.0, 60.0, 120.0)
+  expect snapped(cell, 2e-13, 1.0, 1200) == Point(12, 24, over: 1200)
+  expect snapped(cell, 7e-13, 1.0, 1200) == Point(12, 23, over: 1200)
+}
+
+test "a mirror plays no part unless the steps are a multiple of 12" {
+  expect snapped(Cell(60.0, 60.0, 120.0), 0.0, 1.0, 1206) == Point(12, 23, over: 1206)
+}
