@@ -164,12 +164,14 @@ If `over` is a multiple of 12, a place on a mirror of any group that the cell su
 point that's on both the grid and that mirror. From halfway between two, it goes to the one whose
 coordinates are both even steps. A place where mirrors cross stays on them all.
 
-"Halfway" and "on a mirror" are to a float's rounding. At (x, y) in fractions of the cell, the tolerance
-is 8ε · (|x| + |y| + 4) cells, where ε is 2.2 · 10^-16. That's 7 · 10^-15 of a cell at the origin.
-- If the second side of a `Cell(a, b, degrees)` leans across more than one column, the tolerance is
-  that many times as large. If 10^13 steps make less than 4 cells, they take the place of the 4.
+"Halfway" and "on a mirror" are to a float's rounding: a place counts if moving one coordinate by its
+tolerance would put it there. For a coordinate of c cells, that's 8ε · (|c| + 4) cells, where ε is
+2.2 · 10^-16, so it's 7 · 10^-15 at the origin. If 10^13 steps make less than 4 cells, they replace the 4.
+- A side that leans adds its coordinate's tolerance to the other's, times the columns or rows that it
+  leans across. That's f in a drop or a brick, 1 for each side of a diamond, and otherwise
+  |b · cos(degrees) / a| for the second side.
 - A tie is never allowed more than 1/16 of a step. So ties are found out to 10^13 steps from the
-  origin, divided by any such lean. Beyond that, one may go to either step.
+  origin, divided by the lean if that's above 1. Beyond that, one may go to either step.
 - A place stays on its mirrors out to 10^11 cells from the origin, however fine the steps. Beyond that,
   the tolerance grows too wide to tell mirrors apart, and in the end every place goes to a twelfth.
 - Two places that are whole cells apart can still snap a step apart, if only one of them is within its

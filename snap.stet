@@ -15,35 +15,49 @@ const max_tie_tolerance = 1.0 / 16.0
 pub fn Cell.snap(self, place: PagePoint, over: Int) -> Point fails Problem {
   if not (place.x.is_finite() and place.y.is_finite()) { fail Problem.not_finite }
 
-  (x, y) = @fractions(@unturned(place))
-  tolerance = @tolerance_at(x, y, over)
-  steps = (nearest_step(x, over, tolerance), nearest_step(y, over, tolerance))
+  (x, y) = @coordinates(place, over)
+  steps = (x.nearest_step(over), y.nearest_step(over))
   if over == 0 or over % 12 != 0 { return Point(steps.0, steps.1, over) }
 
-  match @mirrors().filter(mirrors => mirrors.pass_near(x, y, tolerance)) {
+  match @mirrors().filter(mirrors => mirrors.pass_through(x, y)) {
     [] => Point(steps.0, steps.1, over)
     [mirrors] => mirrors.point_on(nearest(mirrors.position(x, y)), steps, over)
     // Mirrors only cross at twelfths of the cell.
-    else => Point(nearest(12.0 * x), nearest(12.0 * y), over: 12)
+    else => Point(x.nearest_step(12), y.nearest_step(12), over: 12)
   }
 }
 
-// Returns how far rounding may have moved either fraction, in cells.
-fn Cell.tolerance_at(self, x: F64, y: F64, over: Int) -> F64 {
+// How far a place is along one side of the cell, and how much rounding may have changed that.
+data Coordinate { cells: F64, tolerance: F64 }
+
+fn Cell.coordinates(self, place: PagePoint, over: Int) -> (Coordinate, Coordinate) {
+  (x, y) = @fractions(@unturned(place))
+
   // A place by the origin may have been worked out from one a few cells away, and has its error. In
   // the very finest steps, allowing for all of that would blur one step into the next.
   nearby = min(4.0, 1e13 / F64(over).abs())
+  (from_x, from_y) = (rounding * (x.abs() + nearby), rounding * (y.abs() + nearby))
 
-  // One row of a tall, slanted cell passes many columns, and so does its error.
-  lean = if @repeat is none { @second_side().x.abs() / @a } else { 0.0 }
-  rounding * (x.abs() + y.abs() + nearby) * max(1.0, lean)
+  // A side that leans mixes the coordinates on the page, and so mixes their errors.
+  (rows, columns) = @leans()
+  (
+    Coordinate { cells: x, tolerance: from_x + columns * from_y },
+    Coordinate { cells: y, tolerance: from_y + rows * from_x },
+  )
+}
+
+// Returns how many rows the first side leans across, and how many columns the second does.
+fn Cell.leans(self) -> (F64, F64) {
+  repeat = @repeat else return (0.0, @second_side().x.abs() / @a)
+  s = repeat.layout.sides()
+  (F64(s.yx) / F64(s.yy), F64(s.xy).abs() / F64(s.xx))
 }
 
 // A tie goes to the even step, which is the same step in every cell if `over` is even.
-fn nearest_step(cells: F64, over: Int, tolerance: F64) -> Int fails Problem {
-  steps = cells * F64(over)
+fn Coordinate.nearest_step(self, over: Int) -> Int fails Problem {
+  steps = @cells * F64(over)
   halfway = steps.floor() + 0.5
-  is_tie = steps.is_near(halfway, min(tolerance * F64(over).abs(), max_tie_tolerance))
+  is_tie = steps.is_near(halfway, min(@tolerance * F64(over).abs(), max_tie_tolerance))
   nearest(if is_tie { halfway.round_half_even() } else { steps })
 }
 
@@ -76,9 +90,13 @@ fn along_diagonals(parts: Parts) -> List<Mirrors> {
 }
 
 // This is n on the nth mirror.
-fn Mirrors.position(self, x: F64, y: F64) -> F64 { (F64(@of_x) * x + F64(@of_y) * y) * F64(@parts) }
+fn Mirrors.position(self, x: Coordinate, y: Coordinate) -> F64 {
+  (F64(@of_x) * x.cells + F64(@of_y) * y.cells) * F64(@parts)
+}
 
-fn Mirrors.pass_near(self, x: F64, y: F64, tolerance: F64) -> Bool {
+// Whether moving either coordinate within its tolerance would put the place on one of them.
+fn Mirrors.pass_through(self, x: Coordinate, y: Coordinate) -> Bool {
+  tolerance = max(F64(@of_x).abs() * x.tolerance, F64(@of_y).abs() * y.tolerance)
   position = @position(x, y)
   position.is_near(position.round(), tolerance * F64(@parts))
 }

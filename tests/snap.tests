@@ -198,3 +198,13 @@ test "a place that misses a mirror by more than the tolerance isn't drawn to it"
 test "a mirror plays no part unless the steps are a multiple of 12" {
   expect snapped(Cell(60.0, 60.0, 120.0), 0.0, 1.0, 1206) == Point(12, 23, over: 1206)
 }
+
+test "a place far along one side of a rectangle keeps its digits along the other" {
+  (cell, over) = (Cell(1.0, 2.0), 12_000_000)
+  (near, steps) = each((0.500001, 6_000_012), (1.49 / 12e6, 1))
+  expect snapped(cell, 1e9, 2.0 * near, over) == Point(1_000_000_000 * over, steps, over)
+  expect snapped(cell, near, 2e9, over) == Point(steps, 1_000_000_000 * over, over)
+
+  // In a square, this place is also on the diagonal mirrors, to the rounding of its x.
+  expect snapped(Cell(1.0, 1.0), 1e9, 0.500001, over) == Point(2_000_000_000, 1, over: 2)
+}
