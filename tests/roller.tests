@@ -69,6 +69,18 @@ test "a half rounds up, and there's always one repeat" {
   expect described(fit(:pm, cell.turned(), 150.0)) == "2 of 60 by 75"
 }
 
+test "a half rounds up when the sizes are decimals" {
+  expect described(fit(:p2, Cell.brick(90.0, 86.4, 1, over: 3), 648.0)) == "3 of 90 by 216"
+  expect fit(:p1, Cell(10.0, 25.64), 64.1).repeats == 3
+  expect fit(:p1, Cell(10.0, 0.1), 0.15).repeats == 2
+  expect fit(:p1, Cell.brick(10.0, 1.6, 1, over: 3), 36.0).repeats == 8
+
+  cell = Cell(80.0, 86.4)
+  expect described(fit(:pm, cell, 648.0)) == "8 of 80 by 81"
+  expect fit(:pm, cell, 647.999999).repeats == 7
+  expect fit(:pm, cell, 86_400_043.2) fails :too_many_repeats
+}
+
 test "a million repeats are the most" {
   cell = Cell(80.0, 60.0)
   expect fit(:pm, cell, each(60_000_000.0, 60_000_029.0)).repeats == 1_000_000
