@@ -21,8 +21,9 @@ pub fn Pattern.fit_to_roller(self, circumference: F64) -> RollerFit fails Proble
   claim if is_length(circumference) and Tile(@cell) returns before {
     tiles = circumference / before.height
     if tiles >= 0.0 {
-      (fails :too_many_repeats) == (tiles >= 1_000_000.5)
-        and if succeeds { F64(result.repeats) == max(1.0, tiles.round()) }
+      (if rounds_above(tiles, 1_000_000) { fails :too_many_repeats })
+        and (if rounds_to_at_most(tiles, 1_000_000) { never fails :too_many_repeats })
+        and if succeeds { is_nearest(result.repeats, tiles) }
     }
   }
 
@@ -55,6 +56,23 @@ pub fn Pattern.fit_to_roller(self, circumference: F64) -> RollerFit fails Proble
   RollerFit { repeats, pattern: Pattern(@group, cell) }
 }
 
+// A half on paper can come out a little short in floats. So a quotient has to round up if it's
+// short by at most 6 parts in 10^16, and down if it's short by 12 or more.
+pub spec fn rounds_above(tiles: F64, whole: Int) -> Bool {
+  F64(whole) + 0.5 - tiles <= 6e-16 * (F64(whole) + 0.5)
+}
+
+pub spec fn rounds_to_at_most(tiles: F64, whole: Int) -> Bool {
+  F64(whole) + 0.5 - tiles >= 12e-16 * (F64(whole) + 0.5)
+}
+
+// Whether the repeats are the nearest whole number of tiles, or are 1 where that would be 0.
+pub spec fn is_nearest(repeats: Int, tiles: F64) -> Bool {
+  1 <= repeats <= 1_000_000
+    and not rounds_above(tiles, repeats)
+    and (repeats == 1 or not rounds_to_at_most(tiles, repeats - 1))
+}
+
 // Whether that many heights make the circumference, to one part in 10^15.
 pub spec fn is_seamless(height: F64, circumference: F64, repeats: Int) -> Bool {
   1 <= repeats <= 1_000_000
@@ -72,8 +90,9 @@ pub spec fn Pattern.is_resized(self, original: Pattern) -> Bool {
 
 fn nearest_repeats(tiles: F64) -> Int fails Problem {
   claim if succeeds { 1 <= result <= max_repeats } else { fails :too_many_repeats }
-  claim if tiles >= 0.0 { fails == (tiles >= 1_000_000.5) }
-  claim if succeeds { F64(result) == max(1.0, tiles.round()) }
+  claim if rounds_above(tiles, max_repeats) { fails }
+  claim if tiles >= 0.0 and rounds_to_at_most(tiles, max_repeats) { succeeds }
+  claim if succeeds and tiles >= 0.0 { is_nearest(result, tiles) }
 
   repeats = tiles.round().to_int(high: max_repeats) else fail Problem.too_many_repeats
   max(1, repeats)

@@ -188,6 +188,36 @@ fn cells_of(width: F64, height: F64, numerator: Int, over: Int, times: Int) -> L
   cells.map(cell => turned(cell, times))
 }
 
+test "in decimal sizes, the repeats are those that exact sums give" (seed: u64) {
+  var rng = random.new(seed)
+  power = [-2, rng.below(401) - 200][rng.below(2)]
+  (digits, over) = (1 + rng.below(99_999), 2 + rng.below(999))
+  size = F64.from_decimal(digits, power)
+
+  // Each cell's tile is so many of that size high.
+  for (cell, sizes) in [
+    (Cell(7.0, size), 1),
+    (Cell(size, 7.0).turned(), 1),
+    (Cell(size, size, 60.0).turned(), 1),
+    (Cell(size, size, 120.0).turned(), 1),
+    (Cell.drop(7.0, size, 1, over), 1),
+    (Cell.drop(size, 7.0, 1, over).turned(), over),
+    (Cell.brick(7.0, size, over - 1, over), over),
+    (Cell.brick(size, 7.0, over - 1, over).turned(), 1),
+    (Cell.diamond(7.0, size), 1),
+    (Cell.diamond(size, 7.0).turned(), 1),
+  ] {
+    below = [0, 1 + rng.below(20), rng.below(1_000_000), 999_999, 1_000_000][rng.below(5)]
+    halfway = F64.from_decimal((10 * below + 5) * sizes * digits, power - 1)
+    expect fit(:p2, cell, halfway * (1.0 - 2e-15)).repeats == max(1, below)
+    if below == 1_000_000 {
+      expect fit(:p2, cell, halfway) fails :too_many_repeats
+    } else {
+      expect_fitted(Pattern(:p2, cell), halfway, below + 1)
+    }
+  }
+}
+
 // Whether each symmetry takes level lines to level ones. A stretch along y would skew any other.
 fn can_stretch(pattern: Pattern) -> Bool {
   pattern.operations.all(operation => pattern.cell.matrix(Transform { operation }).b.abs() < 1e-9)
