@@ -59,8 +59,6 @@ None.
   scaled as the height is, since no other width keeps both the group and the tile's outline.
 - To keep its width, p1 or p2 on equal sides at 60 degrees is fitted as a brick by 1/2. At 120 degrees
   it's fitted as a brick that slides back by 1/2, which `Cell.brick` doesn't offer.
-- The repeats are rounded from the float `circumference / tile.height`, with no tolerance at a half. So
-  a tile of 0.1 goes round 0.25 three times, but round 0.15 once, as that's 1.4999999999999998.
 - A tile already has the fitted height if it's within a float's rounding of it, which is taken as four
   epsilons, or 9 parts in 10^16. So a tile of 0.1 is left as it is on a roller of 0.3.
 - A float can't hold a fitted size if the tile's width or height comes out infinite, even a width that

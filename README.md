@@ -87,8 +87,13 @@ left as it is. The tile keeps its width, except where that would skew the copies
 - cm and cmm, unless the cell is a diamond.
 - pm, pg, pmm, pmg and pgg, if the cell is a diamond.
 
-It fails with `:impossible_circumference` unless that's finite and above 0, with `:no_tile`, with
-`:too_many_repeats` above a million, or with `:size_out_of_range` if a float can't hold the fitted size.
+"A half" is to a float's rounding: `circumference / tile.height` may fall short of it by four epsilons,
+or 9 parts in 10^16. That covers sizes that are typed as decimals, so a tile of 86.4 goes round 648 eight
+times. It may not cover sizes below 10^-307, or ones that your own sums have rounded many times.
+
+A fit fails with `:impossible_circumference` unless that's finite and above 0, with `:no_tile`, with
+`:too_many_repeats` above a million after rounding, or with `:size_out_of_range` if a float can't hold
+the fitted size.
 
 ## Groups and cells
 `Cell(a, b, degrees)` has two sides and the angle between them, which is 90 if you leave it out.
@@ -240,8 +245,8 @@ coordinates is in both shapes, on a line or inside a polygon by the nonzero rule
 - A motif has the same placements after fitting. It has the same copies in a window too, unless `copies`
   refuses. That they keep their order and their listed symmetries is only tested.
 - The repeats are `circumference / tile.height` to the nearest whole number, and at least 1. A half
-  rounds up, but the division is in floats, so a half on paper can round down. A tile of 86.4 goes round
-  648 seven times, and not eight.
+  rounds up, and so does a quotient that's short of one by up to 6 parts in 10^16. One that's short by
+  12 parts or more rounds down. That decimal sizes come that close is only tested.
 - A bad circumference, a cell with no tile and more than a million repeats each get their own refusal,
   which nothing else gets.
 

@@ -4,8 +4,8 @@ part of pattern
 
 const max_repeats = 1_000_000
 
-// Going from a circumference to a cell, and back from its tile, rounds several times by up to half
-// an epsilon. This share of a size allows for them all.
+// Reading decimal sizes, or going from a circumference to a cell and back from its tile, rounds
+// several times by up to half an epsilon. This share of a size allows for them all.
 const rounding = 4.0 * F64.epsilon()
 
 // A pattern whose tile goes round a roller `repeats` times.
@@ -94,7 +94,15 @@ fn nearest_repeats(tiles: F64) -> Int fails Problem {
   claim if tiles >= 0.0 and rounds_to_at_most(tiles, max_repeats) { succeeds }
   claim if succeeds and tiles >= 0.0 { is_nearest(result, tiles) }
 
-  repeats = tiles.round().to_int(high: max_repeats) else fail Problem.too_many_repeats
+  whole = tiles.floor().to_int(high: max_repeats) else fail Problem.too_many_repeats
+  halfway = F64(whole) + 0.5
+  prove if whole >= 0 { 0.5 <= halfway <= 2e6 }
+  prove if whole >= 0 { 6e-16 * halfway <= rounding * halfway }
+  prove if whole >= 0 { rounding * halfway < 12e-16 * halfway }
+  prove if whole >= 0 { not rounds_above(tiles, whole + 1) }
+  prove if whole >= 1 { not rounds_to_at_most(tiles, whole - 1) }
+  repeats = if halfway - tiles <= rounding * halfway { whole + 1 } else { whole }
+  if repeats > max_repeats { fail Problem.too_many_repeats }
   max(1, repeats)
 }
 

@@ -64,7 +64,8 @@ test "a turned drop stays turned, and its columns go round the roller" {
 test "a half rounds up, and there's always one repeat" {
   cell = Cell(80.0, 60.0)
   expect described(fit(:pm, cell, 150.0)) == "3 of 80 by 50"
-  expect described(fit(:pm, cell, 150.0.nextafter(0.0))) == "2 of 80 by 75"
+  expect described(fit(:pm, cell, 150.0.nextafter(0.0))) == "3 of 80 by 50"
+  expect described(fit(:pm, cell, 149.9999999999998)) == "2 of 80 by 75"
   expect described(fit(:pm, cell, 20.0)) == "1 of 80 by 20"
   expect described(fit(:pm, cell.turned(), 150.0)) == "2 of 60 by 75"
 }
