@@ -1,12 +1,14 @@
 import random
 
+import ../cell { PagePoint }
 import ../group { Group }
 import ../pattern { Pattern }
 import ../point { Point, max_number }
 import ../shape { Shape }
+import ../tile { Tile }
 import ../transform { Transform }
 import ./model { Dot, Figure }
-import ./samples { pattern_of, random_figure, shape_of }
+import ./samples { pattern_of, random_figure, shape_of, tiled_cells }
 
 // Nearly all of the home cell, without the far edges that belong to its neighbors.
 fn home() -> Shape { Shape.box(0, 0, 999, 999, over: 1000) }
@@ -88,10 +90,10 @@ fn search(pattern: Pattern, motif: Figure, window: Figure, reach: Int) -> List<T
 }
 
 // A figure may span up to 7/3 of a cell. A turn can double the motif's span, so the search has to
-// go seven cells each way.
-fn expect_as_searched(pattern: Pattern, motif: Figure, window: Figure) {
+// go seven cells each way, and further for a larger window.
+fn expect_as_searched(pattern: Pattern, motif: Figure, window: Figure, reach: Int = 7) {
   copies = pattern.copies(shape_of(motif, steps), shape_of(window, steps))
-  expect copies.map(listed => listed.transform) == search(pattern, motif, window, reach: 7)
+  expect copies.map(listed => listed.transform) == search(pattern, motif, window, reach)
 }
 
 fn scaled(figure: Figure, factor: Int) -> Figure {
@@ -135,6 +137,26 @@ test "the search agrees far from the origin, with mixed denominators" (seed: u64
   for group in Group.all {
     motif = uneven_figure(edit rng)
     expect_as_searched(pattern_of(group, is_acute), motif, uneven_figure(edit rng))
+  }
+}
+
+// These windows span up to 30 cells, and most leave much of their bounds empty.
+test "the search agrees in a large window" (seed: u64, group: Group) {
+  var rng = random.new(seed)
+  window = scaled(random_figure(edit rng, 30), steps / 2)
+  expect_as_searched(pattern_of(group), uneven_figure(edit rng), window, reach: 35)
+}
+
+// If the time grew with the square of the length, this would run far past a test's time limit.
+test "a long strip is listed in good time, whichever way it runs in any kind of cell" {
+  (dot, tiles) = (Shape.dot(Point(1, 3, over: 97)), 2000)
+  for cell in tiled_cells() {
+    tile = Tile(cell)
+    for (across, down) in [(1, tiles), (tiles, 1)] {
+      far = PagePoint { x: F64(across) * tile.width, y: F64(down) * tile.height }
+      strip = cell.window(PagePoint { x: 0.0, y: 0.0 }, far)
+      expect Pattern(:p1, cell).copies(dot, strip).size == tiles * tile.area
+    }
   }
 }
 
