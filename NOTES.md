@@ -27,8 +27,8 @@ None.
 - Two copies count as one only if each of the motif's points lands on the same place in both. So a
   stroke along a mirror is listed once, and one that a mirror turns end for end is listed both ways.
 - A copy that only touches the window reaches it.
-- `copies` tries every cell in the shapes' bounds, and `max_tries` counts those. So its time grows with
-  the square of a diagonal shape's length, and a stroke of 10,000 cells takes 10 s.
+- `copies` goes by a motif's bounds. So its time grows with the square of a diagonal motif's length, and
+  a stroke of 10,000 cells takes 10 s.
 - A drop's or a brick's fraction is judged by its value, so -1/-2 and 2/4 are both 1/2. By 0, the cell
   is `==` to its rectangle. By any other fraction it suits only p1 and p2, whatever it measures.
 - The sides and angle that a drop, a brick or a diamond reports are rounded, and decide nothing. At

@@ -187,11 +187,18 @@ tolerance would put it there. For a coordinate of c cells, that's 8ε · (|c| + 
 A point's numerators and its even common denominator go up to 10^18, and a call that needs more fails
 with `:out_of_range`. Steps of a billionth work out to a hundred million cells from the origin.
 
-`copies` tries each operation in every cell where the bounds of the motif and the window could
-overlap, which for a long diagonal shape, or a viewport on a nearly flat cell, is far more cells than
-have a copy. If users can zoom out or flatten the cell without end, pass `max_tries`, and it fails at
-once when there would be more. In bench/main.stet, on p6m, a point is made and folded in 100 ns, the
-1,600 copies of a 200-point stroke take 5 ms, and 12 million copies of a 10-point stroke take 3 s.
+`copies` tries each operation in the cells where the motif's bounds come near the window. So for a small
+motif in a viewport, the time grows with a strip's length, whichever way it runs: the 400,000 copies on
+a brick ribbon in bench/ribbons.stet take 0.1 s. A long diagonal motif, or a hollow window, still takes
+far more tries than it has copies.
+
+If users can zoom out or flatten the cell without end, pass `max_tries`, and `copies` fails at once when
+there could be more. That counts each operation in every cell where the bounds of the motif and the
+window could overlap, including those that would be skipped. The bounds follow the cell's sides, so the
+brick ribbon counts 100 million. Shapes of many points are slower, and `max_tries` doesn't count points.
+
+In bench/main.stet, on p6m, a point is made and folded in 100 ns, the 1,600 copies of a 200-point stroke
+take 5 ms, and 12 million copies of a 10-point stroke take 2 s.
 
 `place` and `placements` take points of any size. `placements` tries each cell in the tile's bounds,
 however large or far the motif is. The most is at a drop of 999/1000, where 200 points in p2 take
@@ -283,6 +290,7 @@ circumference, to one part in 10^15. If they don't, it fails with `:size_out_of_
   The whole list is compared with a search that has its own geometry, on random dots, strokes and
   polygons in every group, with mixed denominators and up to a billion cells out.
 - How `max_tries` counts, and that beyond the sizes above `copies` only fails with `:out_of_range`.
+- That a long strip is listed in good time, both ways in each kind of cell that has a tile.
 - That `Shape.dot` and `Shape.box` have the points that you gave, and how values print.
 - The four calls for the page. That includes that `cell.window` covers its viewport and little more,
   and that a symmetry's matrix is rigid, in tiny, huge, long, tall and nearly flat cells.

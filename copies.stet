@@ -8,8 +8,8 @@ pub data MotifCopy { transform: Transform, handedness: Handedness }
 // Returns the copies of the motif that share a point with the window. Where several symmetries put
 // each of the motif's points in the same place, only one is listed, which is unmirrored if any is.
 //
-// It tries each operation in each cell where the bounds of the motif and the window could overlap.
-// If that would be more than `max_tries` placements, it fails before it tries any.
+// At most, it tries each operation in each cell where the bounds of the motif and the window could
+// overlap. If that would be more than `max_tries` placements, it fails before it tries any.
 pub fn Pattern.copies(self, motif: Shape, window: Shape, max_tries: Size? = none) -> List<MotifCopy>
     fails Problem {
   claim if succeeds {
@@ -157,7 +157,9 @@ fn count_tries(operations: [Operation], motif: Shape, window: Shape) -> i128 {
   proved require operations.size <= max_operations
 
   var tries: i128 = 0
-  for operation in operations { tries += slides_to_try(operation, motif, window).size() }
+  for operation in operations {
+    tries += slides_to_try(cells_around(operation, motif), window).size()
+  }
 
   tries
 }
@@ -178,7 +180,20 @@ fn copies_by(operation: Operation, motif: Shape, window: Shape) -> List<MotifCop
   claim if is_ordinary(motif) and is_ordinary(window) { succeeds }
 
   var copies = List<MotifCopy>()
-  slides = slides_to_try(operation, motif, window)
+  from = cells_around(operation, motif)
+  prove if is_ordinary(motif) { from.is_inside(cells_within(2 * ordinary_reach)) } by {
+    stays_near(motif, operation)
+  }
+
+  prove every motion: Motion {
+    if motion.operation == operation and reaches(motion, motif, window) {
+      touches(motion, from, window)
+    }
+  } by {
+    slid_cells_are_touched(motif.region(), motion, window.region(), from.cells())
+  }
+
+  slides = slides_to_try(from, window)
   block = cells_around(identity, motif)
   proof identity_moves_nothing(motif.region())
   prove if is_ordinary(motif) { block.is_inside(cells_within(ordinary_reach)) } by {
@@ -186,11 +201,18 @@ fn copies_by(operation: Operation, motif: Shape, window: Shape) -> List<MotifCop
   }
 
   bounds = block.outline()
+  var band = Block { ..slides, last_row: slides.first_row - 1 }
   for row in slides.first_row..slides.last_row + 1 {
     invariant are_in_order(copies)
+    invariant every listed in copies { reaches(motion_of(listed.transform), motif, window) }
+    invariant band.first_row <= row and loses_none(band, slides, from, window)
+    invariant slides.first_column <= band.first_column and band.last_column <= slides.last_column
+    invariant has_all_before(copies, operation, motif, window, slides.first_column, row)
 
-    for column in slides.first_column..slides.last_column + 1 {
+    if row > band.last_row { band = band_at(row, slides, from, window) }
+    for column in band.first_column..band.last_column + 1 {
       invariant has_all_before(copies, operation, motif, window, column, row)
+      invariant every listed in copies { reaches(motion_of(listed.transform), motif, window) }
 
       transform = Transform { operation, column, row }
 
@@ -239,43 +261,37 @@ fn Block.size(self) -> BlockSize {
 }
 
 fn Block.outline(self) -> Shape fails Problem {
-  proved require @is_inside(cells_within(max_slide))
+  proved require @is_inside(cells_within(2 * max_slide))
   claim if succeeds { @cells().has_outline(result.region()) }
   claim if @is_inside(cells_within(ordinary_reach)) { succeeds }
 
   Shape.box(@first_column, @first_row, @last_column + 1, @last_row + 1)
 }
 
-// Returns the slides after which the operation's copy and the window may have a cell in common.
-fn slides_to_try(operation: Operation, motif: Shape, window: Shape) -> Block {
+// Returns the slides after which the cells `from` and the window's bounds have a cell in common.
+fn slides_to_try(from: Block, window: Shape) -> Block {
+  proved require from.is_inside(cells_within(max_number))
   claim result.is_inside(cells_within(max_slide))
   claim every motion: Motion {
-    if motion.operation == operation and reaches(motion, motif, window) {
-      result.cells().has(motion.column, motion.row)
-    }
+    if touches(motion, from, window) { result.cells().has(motion.column, motion.row) }
   }
 
-  claim if is_ordinary(motif) and is_ordinary(window) {
+  claim if from.is_inside(cells_within(2 * ordinary_reach)) and is_ordinary(window) {
     result.is_inside(cells_within(3 * ordinary_reach))
   }
 
-  from = cells_around(operation, motif)
   to = cells_around(identity, window)
   proof identity_moves_nothing(window.region())
-  prove if is_ordinary(motif) { from.is_inside(cells_within(2 * ordinary_reach)) } by {
-    stays_near(motif, operation)
-  }
-
   prove if is_ordinary(window) { to.is_inside(cells_within(ordinary_reach)) } by {
-    stays_near(window, operation)
+    stays_near(window, identity)
   }
 
   prove every motion: Motion {
-    if motion.operation == operation and reaches(motion, motif, window) {
+    if touches(motion, from, window) {
       slides_between(from.cells(), to.cells()).has(motion.column, motion.row)
     }
   } by {
-    slide_is_bounded(motif.region(), motion, window.region(), from.cells(), to.cells())
+    slide_is_bounded(motion, window.region(), from.cells(), to.cells())
   }
 
   Block {

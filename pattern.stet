@@ -1,12 +1,13 @@
 // A wallpaper group on a cell that suits it.
 
-part copies, fold, placements, roller, proofs/copies, proofs/placements, proofs/roller
+part bands, copies, fold, placements, roller, proofs/copies, proofs/placements, proofs/roller
 
 import ./cell { Cell }
 import ./group { Group, all_keep, generate, has_mirrored_last, is_group, max_operations }
 import ./plane {
   Cells, Motion, Region, Spot, cover_is_kept, motion_of, outline_is_overlapped,
-  overlap_is_seen_from_motif, slide_is_bounded, slides_between, spot, unslid,
+  overlap_is_seen_from_motif, slid_cells_are_touched, slide_is_bounded, slides_between, spot,
+  touched_outline_is_overlapped, unslid,
 }
 import ./point { Point, max_number }
 import ./problem { Problem }

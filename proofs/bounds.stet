@@ -154,34 +154,66 @@ pub spec fn slides_between(from: Cells, to: Cells) -> Cells {
 
 pub spec fn unslid(operation: Operation) -> Motion { Motion { operation, column: 0, row: 0 } }
 
-pub proof fn slide_is_bounded(
-  motif: Region,
-  motion: Motion,
-  window: Region,
-  from: Cells,
-  to: Cells,
-) {
-  require from.holds_corners(motif.moved(unslid(motion.operation))), to.holds_corners(window)
-  require window.overlaps(motif.moved(motion))
-  claim slides_between(from, to).has(motion.column, motion.row)
-
-  spec slid = Cells {
-    first_column: from.first_column + motion.column,
-    last_column: from.last_column + motion.column,
-    first_row: from.first_row + motion.row,
-    last_row: from.last_row + motion.row,
+// Returns the cells after the motion's slide, leaving aside its operation.
+pub spec fn Cells.slid(self, motion: Motion) -> Cells {
+  Cells {
+    first_column: @first_column + motion.column,
+    last_column: @last_column + motion.column,
+    first_row: @first_row + motion.row,
+    last_row: @last_row + motion.row,
   }
+}
 
+// Whether the region has a spot in one of the cells.
+pub spec fn Cells.touch(self, region: Region) -> Bool {
+  opaque
+  any s: Spot { region.covers(s) and @holds(s) }
+}
+
+pub proof fn slid_cells_are_touched(motif: Region, motion: Motion, window: Region, from: Cells) {
+  require from.holds_corners(motif.moved(unslid(motion.operation)))
+  require window.overlaps(motif.moved(motion))
+  claim from.slid(motion).touch(window)
+
+  spec slid = from.slid(motion)
   prove every index in 0..motif.corners.size { slid.holds(motif.moved(motion).corners[index]) } by {
     slide_moves_cell(motif.corners[index], motion)
   }
 
   prove every s: Spot {
-    if window.covers(s) and motif.moved(motion).covers(s) { slid.holds(s) and to.holds(s) }
+    if window.covers(s) and motif.moved(motion).covers(s) { slid.touch(window) }
   } by {
-    // The shared spot's cell is in both blocks.
     cover_is_held(slid, motif.moved(motion), s)
+  }
+}
+
+pub proof fn slide_is_bounded(motion: Motion, window: Region, from: Cells, to: Cells) {
+  require from.slid(motion).touch(window), to.holds_corners(window)
+  claim slides_between(from, to).has(motion.column, motion.row)
+
+  // The shared spot's cell is in both blocks.
+  prove every s: Spot {
+    if window.covers(s) { to.holds(s) }
+  } by {
     cover_is_held(to, window, s)
+  }
+}
+
+pub proof fn touched_outline_is_overlapped(
+  inner: Cells,
+  cells: Cells,
+  outline: Region,
+  other: Region,
+) {
+  require cells.has(inner.first_column, inner.first_row),
+    cells.has(inner.last_column, inner.last_row)
+  require cells.has_outline(outline), inner.touch(other)
+  claim other.overlaps(outline)
+
+  prove every s: Spot {
+    if other.covers(s) and inner.holds(s) { other.overlaps(outline) }
+  } by {
+    outline_covers(cells, outline, s)
   }
 }
 

@@ -168,3 +168,25 @@ proof fn point_fits(point: Point, back: Transform) {
   require is_ordinary_point(point), cells_within(7 * ordinary_reach).has(back.column, back.row)
   claim back.keeps_in_range(point)
 }
+
+// Whether the motion's slide brings one of the cells `from` to the window.
+spec fn touches(motion: Motion, from: Block, window: Shape) -> Bool {
+  from.cells().slid(motion).touch(window.region())
+}
+
+spec fn all_miss(slides: Block, from: Block, window: Shape) -> Bool {
+  every motion: Motion {
+    if touches(motion, from, window) { not slides.cells().has(motion.column, motion.row) }
+  }
+}
+
+// Whether the band has each of the slides in its rows that brings those cells to the window.
+spec fn loses_none(band: Block, slides: Block, from: Block, window: Shape) -> Bool {
+  every motion: Motion {
+    if touches(motion, from, window)
+        and slides.cells().has(motion.column, motion.row)
+        and band.first_row <= motion.row <= band.last_row {
+      band.cells().has(motion.column, motion.row)
+    }
+  }
+}

@@ -1,0 +1,96 @@
+// Skipping the slides that leave a motif far from a slanted window. An upright strip can run
+// diagonally through the cells, and then fills hardly any of its bounds.
+
+part of pattern
+
+// Trimming takes a few tests, which each cost about as much as a try. So this many rows share them,
+// and a band with fewer tries than `min_trimmed_size` is left as it is.
+const band_rows = 8
+const min_trimmed_size = 128
+
+type End = left | right
+
+// Returns a few rows of the slides, starting at `row`. It leaves out the columns at each end that
+// keep the cells `from` clear of the window.
+fn band_at(row: Int, slides: Block, from: Block, window: Shape) -> Block {
+  proved require slides.is_inside(cells_within(max_slide)), from.is_inside(cells_within(max_slide))
+  proved require slides.first_row <= row <= slides.last_row
+  claim result.first_row == row and row <= result.last_row
+  claim slides.first_column <= result.first_column and result.last_column <= slides.last_column
+  claim loses_none(result, slides, from, window)
+
+  band = Block { ..slides, first_row: row, last_row: min(row + band_rows - 1, slides.last_row) }
+  if band.size() < min_trimmed_size { return band }
+
+  Block {
+    ..band,
+    first_column: band.first_column + clear_columns(band, :left, from, window),
+    last_column: band.last_column - clear_columns(band, :right, from, window),
+  }
+}
+
+// Counts the columns at one end of the band that keep the cells `from` clear of the window. It's a
+// binary search that tries one column first, since a window often fills its bounds.
+fn clear_columns(band: Block, end: End, from: Block, window: Shape) -> Int {
+  proved require band.is_inside(cells_within(max_slide)), from.is_inside(cells_within(max_slide))
+  claim 0 <= result <= max(0, band.columns())
+  claim all_miss(band.end(end, result), from, window)
+
+  var clear = 0, too_many = band.columns() + 1, count = 1
+  while clear < count < too_many {
+    invariant 0 <= clear <= max(0, band.columns()) and too_many <= band.columns() + 1
+    invariant all_miss(band.end(end, clear), from, window)
+    decreases too_many - clear
+
+    if is_clear(band.end(end, count), from, window) { clear = count } else { too_many = count }
+    count = (clear + too_many) / 2
+  }
+
+  clear
+}
+
+fn Block.columns(self) -> Int {
+  proved require @is_inside(cells_within(max_slide))
+
+  @last_column - @first_column + 1
+}
+
+// Returns that many of the block's columns.
+fn Block.end(self, end: End, count: Int) -> Block {
+  proved require @is_inside(cells_within(max_slide)), 0 <= count <= 2 * max_slide + 1
+
+  match end {
+    :left => Block { ..self, last_column: @first_column + count - 1 }
+    :right => Block { ..self, first_column: @last_column - count + 1 }
+  }
+}
+
+// Whether the window misses all that the cells `from` sweep over in those slides. If that area is
+// too far out for a shape to hold, the slides just have to be tried.
+fn is_clear(slides: Block, from: Block, window: Shape) -> Bool {
+  proved require slides.is_inside(cells_within(max_slide)), from.is_inside(cells_within(max_slide))
+  claim if result { all_miss(slides, from, window) }
+
+  swept = Block {
+    first_column: from.first_column + slides.first_column,
+    last_column: from.last_column + slides.last_column,
+    first_row: from.first_row + slides.first_row,
+    last_row: from.last_row + slides.last_row,
+  }
+
+  outline = swept.outline() catch _ { return false }
+  prove every motion: Motion {
+    if slides.cells().has(motion.column, motion.row) and touches(motion, from, window) {
+      window.region().overlaps(outline.region())
+    }
+  } by {
+    touched_outline_is_overlapped(
+      from.cells().slid(motion),
+      swept.cells(),
+      outline.region(),
+      window.region(),
+    )
+  }
+
+  not window.meets(outline)
+}
