@@ -32,15 +32,17 @@ internal fn winds_around(corners: [Point], point: Point) -> Bool {
   claim result == Region { corners: corners.map(spot), is_filled: true }.surrounds(spot(point))
 
   var turns = 0, from = corners[corners.size - 1]
+  var starts_above = rise(point, from) > 0
   spec region = Region { corners: corners.map(spot), is_filled: true }
   for index, to in corners {
     invariant spot(from) == region.start(index) and turns == region.crossings(spot(point), index)
+    invariant starts_above == (spot(point).rise(spot(from)) > 0)
 
-    starts_above = rise(point, from) > 0
     ends_above = rise(point, to) > 0
     if ends_above and not starts_above and side(from, to, point) > 0 { turns += 1 }
     if starts_above and not ends_above and side(from, to, point) < 0 { turns -= 1 }
     from = to
+    starts_above = ends_above
   }
 
   turns != 0
