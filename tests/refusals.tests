@@ -1,0 +1,43 @@
+import ../cell { Cell }
+import ../group { Group }
+import ../pattern { Pattern }
+import ../point { Point }
+import ../shape { Shape }
+import ./samples { pattern_of }
+
+fn refusal(group: Group, cell: Cell) -> Text {
+  _ = Pattern(group, cell) catch problem {
+    expect problem == :unsuitable_cell(group)
+    return "{problem}"
+  }
+
+  panic("the cell was accepted")
+}
+
+test "cm rules out a drop whose sides measure the same, and offers a diamond" {
+  expect refusal(:cm, Cell.drop(4.0, 5.0, 3, over: 5))
+    == "cm needs a cell that's given by equal sides and any angle, or a diamond"
+      + "; no drop or brick of any size will do, unless its fraction is 0"
+}
+
+test "p6m rules out a diamond that measures 60 degrees, and offers sides and an angle" {
+  expect refusal(:p6m, Cell.diamond(60.0, 103.92304845413264))
+    == "p6m needs a cell that's given by equal sides and an angle of 120 or 60 degrees"
+      + "; no drop, brick or diamond of any size will do"
+}
+
+// The answer is just (x, y), so a refusal can only blame the working.
+fn expect_own_copy_or_true_reason(group: Group, point: Point) {
+  dot = Shape.dot(point)
+  copies = pattern_of(group).copies(dot, dot) catch problem {
+    expect problem == :out_of_range
+    expect "{problem}" == "working this out exactly takes a number beyond 10^18"
+    return
+  }
+
+  expect copies.map(listed => "{listed.transform}") == ["(x, y)"]
+}
+
+test "a far dot's own copy isn't said to be too large" {
+  expect_own_copy_or_true_reason(:p1, Point(500_000_000_000_000_000, 0))
+}
