@@ -185,7 +185,8 @@ tolerance would put it there. For a coordinate of c cells, that's 8ε · (|c| + 
 
 ## Sizes
 A point's numerators and its even common denominator go up to 10^18, and a call that needs more fails
-with `:out_of_range`. Steps of a billionth work out to a hundred million cells from the origin.
+with `:out_of_range`, even if it only needs them on the way to a small answer. Steps of a billionth work
+out to a hundred million cells from the origin.
 
 `copies` tries each operation in the cells where the motif's bounds come near the window. So for a small
 motif in a viewport, the time grows with a strip's length, whichever way it runs: the 400,000 copies on
@@ -301,7 +302,8 @@ circumference, to one part in 10^15. If they don't, it fails with `:size_out_of_
 - The floats that cells and tiles report, and that a tile's outline and places agree with `to_page`.
 - The order of the placements, and that each has the symmetry that `copies` lists. They're compared
   with the copies that reach the outline, in every group and each kind of cell, turned or not.
-- Which refusal a bad width, height or fraction gets.
+- Which refusal a bad width, height or fraction gets, and that an unsuitable cell's message offers the
+  kinds of cell that can suit the group, and rules out the rest.
 - That a fit isn't refused for its size, in every group and kind of cell from 10^-280 to 10^280.
 - That fitting keeps the tile's width wherever the group allows, and otherwise its proportions, and that
   it leaves a cell that fits to a float's rounding as it is.

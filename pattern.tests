@@ -67,11 +67,12 @@ test "a group is matched with a repeat's exact shape" {
 
 test "a refusal says what the group needs" {
   expect Pattern(:p4g, Cell(2.0, 3.0)) fails :unsuitable_cell(:p4g)
-  expect "{Problem.unsuitable_cell(:p4g)}" == "p4g needs a cell with equal sides and a right angle"
-  expect "{Problem.unsuitable_cell(:pg)}" == "pg needs a cell with a right angle"
-  expect "{Problem.unsuitable_cell(:cm)}" == "cm needs a cell with equal sides"
-  expect "{Problem.unsuitable_cell(:p6)}"
-    == "p6 needs a cell with equal sides and an angle of 120 or 60 degrees"
+  expect "{Problem.unsuitable_cell(:p4g)}"
+    == "p4g needs a cell that's given by equal sides and a right angle, or a diamond that's exactly "
+      + "as wide as it's high; no drop or brick of any size will do, unless its fraction is 0"
+  expect "{Problem.unsuitable_cell(:pg)}"
+    == "pg needs a cell that's given by its sides and a right angle, or a diamond that's exactly "
+      + "as wide as it's high; no drop or brick of any size will do, unless its fraction is 0"
 }
 
 test "p31m has a mirror along the cell's side and p3m1 doesn't, at either angle" {

@@ -25,11 +25,12 @@ pub Problem is Shown {
   fn text(self) -> Text {
     match self {
       :zero_denominator => "a point's denominator can't be 0"
-      :out_of_range => "the exact answer needs a number beyond 10^18"
+      // A step on the way may be out of range, even though the answer would fit.
+      :out_of_range => "working this out exactly takes a number beyond 10^18"
       :unrelated_transforms => "the two transforms don't belong to one pattern"
       :impossible_cell =>
         "a cell needs finite sides above 0, and an angle between 0 and 180 degrees"
-      :unsuitable_cell(group) => "{group.name} needs a cell with {needs(group.lattice)}"
+      :unsuitable_cell(group) => "{group.name} needs {needs(group.lattice)}"
       :empty_shape => "a shape needs at least one point"
       :too_many_tries(limit) => "the motif has more than {limit} placements to try (max_tries)"
       :not_finite => "a place on the page has to be finite"
@@ -46,10 +47,18 @@ pub Problem is Shown {
   }
 }
 
-table needs(lattice: Lattice) -> Str {
-  :oblique     => "any shape"
-  :rectangular => "a right angle"
-  :rhombic     => "equal sides"
-  :square      => "equal sides and a right angle"
-  :hexagonal   => "equal sides and an angle of 120 or 60 degrees"
+// A refusal doesn't hold its cell, so this has to be true of every kind.
+fn needs(lattice: Lattice) -> Text {
+  no_offset = "no drop or brick of any size will do, unless its fraction is 0"
+  square_diamond = "a diamond that's exactly as wide as it's high"
+  match lattice {
+    :oblique => "a cell of any shape"
+    :rectangular =>
+      "a cell that's given by its sides and a right angle, or {square_diamond}; {no_offset}"
+    :rhombic => "a cell that's given by equal sides and any angle, or a diamond; {no_offset}"
+    :square =>
+      "a cell that's given by equal sides and a right angle, or {square_diamond}; {no_offset}"
+    :hexagonal => "a cell that's given by equal sides and an angle of 120 or 60 degrees; "
+      + "no drop, brick or diamond of any size will do"
+  }
 }
