@@ -87,6 +87,9 @@ left as it is. The tile keeps its width, except where that would skew the copies
 - cm and cmm, unless the cell is a diamond.
 - pm, pg, pmm, pmg and pgg, if the cell is a diamond.
 
+Start each fit from the original pattern, since fits add up. A tile that's far taller than the roller is
+crushed to fit it, so compare the tile before and after.
+
 "A half" is to a float's rounding: `circumference / tile.height` may fall short of it by four epsilons,
 or 9 parts in 10^16. That covers sizes that are typed as decimals, so a tile of 86.4 goes round 648 eight
 times. It may not cover sizes below 10^-307, or ones that your own sums have rounded many times.
@@ -119,6 +122,9 @@ terms. These cells still report `a`, `b` and `degrees`, but those are rounded, a
 
 `cell.turned()` gives any cell a quarter turn on the page, taking the place (x, y) to (−y, x). That
 changes neither its groups, nor operations, folds or the copies in an exact window.
+
+To save a cell, keep the numbers that made it, its turns and any roller. The sides and angle that it
+reports don't rebuild it.
 
 Origins and axes follow the International Tables for Crystallography, except that cm and cmm use a
 rhombus, with the mirrors on its diagonals. `Group.all` and `Group.from_name` serve a menu.

@@ -1,4 +1,5 @@
 # Reviews
+The owner has settled every question below. README.md and NOTES.md say what holds today.
 
 ## 2027-01-08, at 6a09ef1
 No bug found.
