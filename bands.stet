@@ -39,6 +39,8 @@ fn clear_columns(band: Block, end: End, from: Block, window: Shape) -> Int {
   var clear = 0, too_many = band.columns() + 1, count = 1
   while clear < count < too_many {
     invariant 0 <= clear <= max(0, band.columns()) and too_many <= band.columns() + 1
+
+    // A column is only counted once it's been tested, so the search needn't be right to be safe.
     invariant all_miss(band.end(end, clear), from, window)
     decreases too_many - clear
 

@@ -96,11 +96,7 @@ fn nearest_repeats(tiles: F64) -> Int fails Problem {
 
   whole = tiles.floor().to_int(high: max_repeats) else fail Problem.too_many_repeats
   halfway = F64(whole) + 0.5
-  prove if whole >= 0 { 0.5 <= halfway <= 2e6 }
-  prove if whole >= 0 { 6e-16 * halfway <= rounding * halfway }
-  prove if whole >= 0 { rounding * halfway < 12e-16 * halfway }
-  prove if whole >= 0 { not rounds_above(tiles, whole + 1) }
-  prove if whole >= 1 { not rounds_to_at_most(tiles, whole - 1) }
+  proof tolerance_is_between(tiles, whole)
   repeats = if halfway - tiles <= rounding * halfway { whole + 1 } else { whole }
   if repeats > max_repeats { fail Problem.too_many_repeats }
   max(1, repeats)

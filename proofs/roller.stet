@@ -1,4 +1,4 @@
-// Why fitting changes nothing that's given in fractions of the cell.
+// Why fitting changes nothing that's given in fractions of the cell, and why a half rounds up.
 
 part of pattern
 
@@ -70,4 +70,17 @@ proof fn placements_carry_over(from: Pattern, to: Pattern, motif: Shape) {
 proof fn start_ignores_size(a: Tile, b: Tile, motion: Motion, first: Point) {
   require a.frame == b.frame
   claim starts_in(a, motion, first) == starts_in(b, motion, first)
+}
+
+// The code's tolerance lies between the claim's two, and only the nearest half can be within it.
+proof fn tolerance_is_between(tiles: F64, whole: Int) {
+  spec halfway = F64(whole) + 0.5
+
+  require whole <= max_repeats, F64(whole) == tiles.floor()
+
+  claim if whole >= 0 { 6e-16 * halfway <= rounding * halfway < 12e-16 * halfway }
+  claim if whole >= 0 { not rounds_above(tiles, whole + 1) }
+  claim if whole >= 1 { not rounds_to_at_most(tiles, whole - 1) }
+
+  prove if whole >= 0 { 0.5 <= halfway <= 2e6 }
 }
