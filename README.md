@@ -185,9 +185,9 @@ tolerance would put it there. For a coordinate of c cells, that's 8ε · (|c| + 
   origin, divided by the lean if that's above 1. Beyond that, one may go to either step.
 - A place stays on its mirrors out to 10^11 cells from the origin, however fine the steps. Beyond that,
   the tolerance grows too wide to tell mirrors apart, and in the end every place goes to a twelfth.
-- Two places that are whole cells apart can still snap a step apart, if only one of them is within its
-  tolerance. That can happen to a place that you work out from one many cells further out, since it
-  keeps the far one's error. So snap first, and move the exact point.
+- Of two places that are whole cells apart, one can be just within its tolerance and the other just
+  outside, and then their points may be a step off. That can happen to a place that you work out from
+  one many cells further out, since it keeps the far one's error. So snap first, and move the point.
 
 ## Sizes
 A point's numerators and its even common denominator go up to 10^18, and a call that needs more fails
@@ -202,7 +202,8 @@ far more tries than it has copies.
 If users can zoom out or flatten the cell without end, pass `max_tries`, and `copies` fails at once when
 there could be more. That counts each operation in every cell where the bounds of the motif and the
 window could overlap, including those that would be skipped. The bounds follow the cell's sides, so the
-brick ribbon counts 100 million. Shapes of many points are slower, and `max_tries` doesn't count points.
+brick ribbon counts 100 million. Listing copies is also slower for shapes of many points, which
+`max_tries` doesn't count.
 
 In bench/main.stet, on p6m, a point is made and folded in 100 ns, the 1,600 copies of a 200-point stroke
 take 5 ms, and 12 million copies of a 10-point stroke take 2 s.
