@@ -121,13 +121,15 @@ terms. These cells still report `a`, `b` and `degrees`, but those are rounded, a
 | `Cell.diamond(w, h)` | (w/2, h/2) and (−w/2, h/2) | p1, p2, cm and cmm. If w is exactly h, all that a square suits. |
 
 `cell.turned()` gives any cell a quarter turn on the page, taking the place (x, y) to (−y, x). That
-changes neither its groups, nor operations, folds or the copies in an exact window.
+changes its tile and so the placements, but not its groups, operations, folds or the copies in an exact
+window.
 
 To save a cell, keep the numbers that made it, its turns and any roller. The sides and angle that it
 reports don't rebuild it.
 
 Origins and axes follow the International Tables for Crystallography, except that cm and cmm use a
-rhombus, with the mirrors on its diagonals. `Group.all` and `Group.from_name` serve a menu.
+rhombus, with the mirrors on its diagonals, so that in every group the slides are exactly the whole
+cells. The crystallographers' rectangle of twice the area is refused. `Group.all` and `Group.from_name` serve a menu.
 
 ## Calls
 Points are exact fractions of the cell's two sides, so `Point(1, 2, over: 3)` is (1/3, 2/3). Every
@@ -157,7 +159,8 @@ along the x axis. They use floats, so they round, as do the sizes that a cell an
 
 The tile is the smallest upright rectangle, from the origin toward positive x and y on the page, whose
 sides are slides by whole cells. Every drop, brick and diamond has one, and so does a cell with a right
-angle, or with equal sides at 60 or 120 degrees. For any other, these fail with `:no_tile`.
+angle, or with equal sides at 60 or 120 degrees. For any other, these fail with `:no_tile`, even if a
+rectangle would fit, as in `Cell(2.0, 1.0, 60.0)`.
 
 | Call | What it gives |
 |-|-|
@@ -192,12 +195,14 @@ tolerance would put it there. For a coordinate of c cells, that's 8ε · (|c| + 
 ## Sizes
 A point's numerators and its even common denominator go up to 10^18, and a call that needs more fails
 with `:out_of_range`, even if it only needs them on the way to a small answer. Steps of a billionth work
-out to a hundred million cells from the origin.
+out to a hundred million cells from the origin. `copies` moves the window back to the motif, so it can
+fail for a window in steps of 10^-15 and a motif that's only 1,001 cells out.
 
 `copies` tries each operation in the cells where the motif's bounds come near the window. So for a small
 motif in a viewport, the time grows with a strip's length, whichever way it runs: the 400,000 copies on
 a brick ribbon in bench/ribbons.stet take 0.1 s. A long diagonal motif, or a hollow window, still takes
-far more tries than it has copies.
+far more tries than it has copies. The time grows with the square of a diagonal motif's length, and a
+stroke of 10,000 cells takes 10 s.
 
 If users can zoom out or flatten the cell without end, pass `max_tries`, and `copies` fails at once when
 there could be more. That counts each operation in every cell where the bounds of the motif and the
