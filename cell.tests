@@ -38,6 +38,12 @@ test "a fraction has to be from 0 to below 1, with a denominator of at most 1,00
   }
 }
 
+test "a cell with several faults is refused for the first" {
+  is_drop = each(true, false)
+  expect staggered(is_drop, 0.0, 0.0, 1, 0) fails :impossible_width
+  expect staggered(is_drop, 60.0, 0.0, 1, 0) fails :impossible_height
+}
+
 test "a fraction is judged by its value" {
   is_drop = each(true, false)
   for (numerator, over) in [(2, 4), (-1, -2), (Int.min_value() / 2, Int.min_value())] {

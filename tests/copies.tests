@@ -194,6 +194,13 @@ test "the tries are the columns times the rows, for each operation that makes ne
   expect pattern_of(:pm).copies(on_mirror, wide, max_tries: 9) fails :too_many_tries(9)
 }
 
+test "skipped cells still count as tries" {
+  dot = Shape.dot(Point(1, 1, over: 10))
+  diagonal = Shape.stroke([Point(0, 0), Point(99, 99)])
+  expect pattern_of(:p1).copies(dot, diagonal, max_tries: 10_000).size == 99
+  expect pattern_of(:p1).copies(dot, diagonal, max_tries: 9999) fails :too_many_tries(9999)
+}
+
 test "a window too fine to be moved back to the motif is refused" {
   window = Shape.dot(Point(1, 1, over: max_number))
   expect pattern_of(:p1).copies(Shape.dot(Point(5, 5)), window) fails :out_of_range

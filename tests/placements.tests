@@ -35,6 +35,17 @@ test "a dot on a damask's mirror is placed unmirrored" {
     == "(x, y) same; (x+1, y) same; (y+1, x-1) mirrored; (y+1, x) mirrored"
 }
 
+test "a damask on its side has a turned tile, with its own places and placements" {
+  cell = Cell.diamond(60.0, 100.0).turned()
+  (tile, point) = (Tile(cell), Point(2, 1, over: 4))
+  expect (tile.width, tile.height) == (100.0, 60.0)
+  expect tile.outline.points == [Point(0, 0), Point(-1, -1), Point(0, -2), Point(1, -1)]
+  expect (cell.to_page(point).x, cell.to_page(point).y) == (-37.5, 7.5)
+  expect "{tile.place(point)}" == "(5/8, 1/8)"
+  expect formulas(Pattern(:cm, cell).placements(Shape.dot(point)))
+    == "(x-1, y-1) same; (x, y-1) same; (y, x-2) mirrored; (y, x-1) mirrored"
+}
+
 test "p6m's placements leave out the tile's far edges" {
   pattern = Pattern(:p6m, Cell(40.0, 40.0, 120.0))
   dots = [dot(0, 0, 1), dot(1, 2, 3), dot(1, 3, 10)]

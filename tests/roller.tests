@@ -1,6 +1,6 @@
 import random
 
-import ../cell { Cell, PageMatrix }
+import ../cell { Cell, PageMatrix, PagePoint }
 import ../group { Group }
 import ../pattern { Pattern, RollerFit }
 import ../point { Point }
@@ -118,6 +118,24 @@ test "a hexagonal cell keeps its width only in p1 and p2" {
   expect described(fit(tied, cell, 630.0)) == "9 of 40.414518843 by 70"
   expect described(fit(free, cell.turned(), 656.0)) == "16 of 69.282032303 by 41"
   expect described(fit(tied, cell.turned(), 656.0)) == "16 of 71.01408311 by 41"
+}
+
+test "a stretched cell is no longer hexagonal" {
+  original = Cell(40.0, 40.0, 120.0)
+  fitted = fit(:p2, original, 630.0).pattern.cell
+  expect fitted.to_page(Point(0, 1)) == PagePoint { x: -20.0, y: 35.0 }
+  expect Pattern(each(Group.p6, Group.cm), fitted) fails :unsuitable_cell(_)
+
+  // This place is on a mirror only in the original cell.
+  place = PagePoint { x: 0.0, y: 2.0 }
+  expect "{original.snap(place, over: 1200)}" == "(7/240, 7/120)"
+  expect "{fitted.snap(place, over: 1200)}" == "(17/600, 23/400)"
+}
+
+test "fits add up" {
+  cell = Cell(80.0, 60.0)
+  expect described(fit(:pm, cell, 150.0).pattern.fit_to_roller(230.0)) == "5 of 80 by 46"
+  expect described(fit(:pm, cell, 230.0)) == "4 of 80 by 57.5"
 }
 
 test "a tile that only misses by a float's rounding is left as it is" {

@@ -129,6 +129,12 @@ test "a place on a hexagonal cell's mirror snaps along it, and one beside it doe
   expect "{snapped(Cell(60.0, 60.0, 60.0), 0.0, 1.0, 1200)}" == "(-1/100, 1/50)"
 }
 
+test "a tie on a damask's mirror goes to the even steps" {
+  cell = Cell.diamond(60.0, 100.0)
+  expect snapped(cell, 0.0, 12.5, 12) == Point(1, 1, over: 6)
+  expect snapped(cell, 7.5, 50.0, 12) == Point(2, 1, over: 3)
+}
+
 // The mirrored operations of every group that the cell suits.
 fn reflections(cell: Cell) -> List<Operation> {
   groups = Group.all.filter(group => cell.suits(group.lattice))
