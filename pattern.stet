@@ -2,7 +2,7 @@
 
 part bands, copies, fold, placements, roller, proofs/copies, proofs/placements, proofs/roller
 
-import ./cell { Cell }
+import ./cell { Cell, is_length }
 import ./group { Group, all_keep, generate, has_mirrored_last, is_group, max_operations }
 import ./plane {
   Cells, Motion, Region, Spot, cover_is_kept, motion_of, outline_is_overlapped,
@@ -11,7 +11,6 @@ import ./plane {
 }
 import ./point { Point, max_number }
 import ./problem { Problem }
-import ./repeat { is_length }
 import ./shape { Shape }
 import ./tile {
   Tile, has_tile, have_one_frame, outline_covers_tile, slid_spot, tile_is_within_corners,
@@ -26,7 +25,7 @@ pub type Pattern {
   pub readonly operations: List<Operation>,
 }
   claim @cell.suits(@group.lattice)
-  claim @operations == generate(generators_of(@group, @cell.degrees))
+  claim @operations == generate(generators_of(@group, @cell))
   claim @operations.size <= max_operations
   claim is_group(@operations)
   claim has_mirrored_last(@operations)
@@ -41,12 +40,12 @@ pub fn Pattern.new(group: Group, cell: Cell) -> Pattern fails Problem {
   claim if succeeds { result.group == group and identical(result.cell, cell) }
 
   if not cell.suits(group.lattice) { fail Problem.unsuitable_cell(group) }
-  Pattern { group, cell, operations: generate(generators_of(group, cell.degrees)) }
+  Pattern { group, cell, operations: generate(generators_of(group, cell)) }
 }
 
-fn generators_of(group: Group, degrees: F64) -> List<Operation> {
+fn generators_of(group: Group, cell: Cell) -> List<Operation> {
   var generators = group.generators()
-  if group.lattice == :hexagonal and degrees == 60.0 {
+  if group.lattice == :hexagonal and cell.kind.is_acute_hexagonal() {
     generators = generators.map(with_second_side_reversed)
   }
 

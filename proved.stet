@@ -8,16 +8,14 @@ import ./transform { Operation, Transform, identity }
 
 // A cell is accepted exactly when it has the shape in the README's table, with no tolerance.
 pub proof fn cells_are_matched_exactly(group: Group, cell: Cell) {
-  spec has_equal_sides = if cell.repeat is some(r) {
-    r.layout is :diamond
-  } else {
-    cell.a == cell.b
+  spec has_equal_sides = match cell.kind {
+    :angled(_) => cell.a == cell.b
+    :staggered(given) => given.layout is :diamond
   }
 
-  spec has_right_angle = if cell.repeat is some(r) {
-    r.layout is :diamond and r.width == r.height
-  } else {
-    cell.degrees == 90.0
+  spec has_right_angle = match cell.kind {
+    :angled(_) => cell.degrees == 90.0
+    :staggered(given) => given.layout is :diamond and given.width == given.height
   }
 
   claim cell.suits(group.lattice) == match group {
@@ -25,8 +23,9 @@ pub proof fn cells_are_matched_exactly(group: Group, cell: Cell) {
     :pm | :pg | :pmm | :pmg | :pgg => has_right_angle
     :cm | :cmm => has_equal_sides
     :p4 | :p4m | :p4g => has_equal_sides and has_right_angle
-    :p3 | :p3m1 | :p31m | :p6 | :p6m =>
-      cell.repeat is none and has_equal_sides and (cell.degrees == 120.0 or cell.degrees == 60.0)
+    :p3 | :p3m1 | :p31m | :p6 | :p6m => cell.kind is :angled(_)
+      and has_equal_sides
+      and (cell.degrees == 120.0 or cell.degrees == 60.0)
   }
 }
 

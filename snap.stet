@@ -31,7 +31,7 @@ pub fn Cell.snap(self, place: PagePoint, over: Int) -> Point fails Problem {
 data Coordinate { cells: F64, tolerance: F64 }
 
 fn Cell.coordinates(self, place: PagePoint, over: Int) -> (Coordinate, Coordinate) {
-  (x, y) = @fractions(@unturned(place))
+  (x, y) = @kind.from_page(@unturned(place))
 
   // A place by the origin may have been worked out from one a few cells away, and has its error. In
   // the very finest steps, allowing for all of that would blur one step into the next.
@@ -39,18 +39,11 @@ fn Cell.coordinates(self, place: PagePoint, over: Int) -> (Coordinate, Coordinat
   (from_x, from_y) = (rounding * (x.abs() + nearby), rounding * (y.abs() + nearby))
 
   // A side that leans mixes the coordinates on the page, and so mixes their errors.
-  (rows, columns) = @leans()
+  (rows, columns) = @kind.leans()
   (
     Coordinate { cells: x, tolerance: from_x + columns * from_y },
     Coordinate { cells: y, tolerance: from_y + rows * from_x },
   )
-}
-
-// Returns how many rows the first side leans across, and how many columns the second does.
-fn Cell.leans(self) -> (F64, F64) {
-  repeat = @repeat else return (0.0, @second_side().x.abs() / @a)
-  s = repeat.layout.sides()
-  (F64(s.yx) / F64(s.yy), F64(s.xy).abs() / F64(s.xx))
 }
 
 // A tie goes to the even step, which is the same step in every cell if `over` is even.
@@ -70,7 +63,7 @@ data Mirrors { of_x: Weight, of_y: Weight, parts: Parts = 1 } where of_x == 1 or
 // Returns the mirrors of all the groups that the cell suits.
 fn Cell.mirrors(self) -> List<Mirrors> {
   if @suits(:hexagonal) {
-    steep = if @degrees == 60.0 { 2 } else { -2 }
+    steep = if @kind.is_acute_hexagonal() { 2 } else { -2 }
     across_sides = [Mirrors { of_x: steep, of_y: 1 }, Mirrors { of_x: 1, of_y: steep }]
     return along_sides(1, 1) + along_diagonals(1) + across_sides
   }

@@ -8,6 +8,7 @@ must only panic explicitly
 import ./cell
 import ./fraction
 import ./group
+import ./page
 import ./pattern
 import ./plane
 import ./point
@@ -26,8 +27,8 @@ pub type Lattice = group.Lattice
 pub type MotifCopy = pattern.MotifCopy
 pub type Numerator = point.Numerator
 pub type Operation = transform.Operation
-pub type PageMatrix = cell.PageMatrix
-pub type PagePoint = cell.PagePoint
+pub type PageMatrix = page.PageMatrix
+pub type PagePoint = page.PagePoint
 pub type Pattern = pattern.Pattern
 pub type Point = point.Point
 pub type Problem = problem.Problem

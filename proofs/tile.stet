@@ -3,14 +3,16 @@
 part of tile
 
 pub spec fn has_tile(cell: Cell) -> Bool {
-  cell.repeat is not none
-    or cell.degrees == 90.0
-    or (cell.a == cell.b and (cell.degrees == 60.0 or cell.degrees == 120.0))
+  match cell.kind {
+    :angled(given) => given.degrees == 90.0
+      or (given.a == given.b and (given.degrees == 60.0 or given.degrees == 120.0))
+    :staggered(_) => true
+  }
 }
 
 // Whether the cells have tiles whose sides are the same slides.
 pub spec fn have_one_frame(a: Cell, b: Cell) -> Bool {
-  has_tile(a) and unturned_frame(a) == unturned_frame(b) and a.turns == b.turns
+  has_tile(a) and a.kind.frame() == b.kind.frame() and a.turns == b.turns
 }
 
 // A place on an exact page. Each axis has a unit of its own, in which the cell's sides are whole.
@@ -28,20 +30,21 @@ pub spec fn on_page(cell: Cell, x: Int, y: Int) -> ExactPlace {
 }
 
 spec fn on_unturned_page(cell: Cell, x: Int, y: Int) -> ExactPlace {
-  if cell.repeat is some(repeat) {
-    return match repeat.layout {
+  match cell.kind {
+    :angled(given) if given.degrees == 90.0 => ExactPlace { x, y }
+    :angled(given) => ExactPlace { x: if given.degrees == 60.0 { 2 * x + y } else { 2 * x - y }, y }
+    :staggered(given) => match given.layout {
       :drop(f) => ExactPlace { x, y: f.numerator * x + f.denominator * y }
       :brick(f) => ExactPlace { x: f.denominator * x + f.numerator * y, y }
       :backward_half_brick => ExactPlace { x: 2 * x - y, y }
       :diamond => ExactPlace { x: x - y, y: x + y }
     }
   }
-
-  if cell.degrees == 90.0 { return ExactPlace { x, y } }
-  ExactPlace { x: if cell.degrees == 60.0 { 2 * x + y } else { 2 * x - y }, y }
 }
 
-pub spec fn Step.on_page(self, cell: Cell) -> ExactPlace { on_page(cell, @columns, @rows) }
+pub spec fn step_on_page(cell: Cell, step: Step) -> ExactPlace {
+  on_page(cell, step.columns, step.rows)
+}
 
 // How many widths and heights of the tile make (x, y), each multiplied by the area.
 pub spec fn Tile.across(self, x: Int, y: Int) -> Int {
@@ -59,7 +62,8 @@ pub spec fn Tile.holds(self, s: Spot) -> Bool {
 
 pub proof fn tile_is_upright(cell: Cell) {
   claim if Tile(cell) returns tile {
-    (along_x, along_y) = (tile.frame.along_x.on_page(cell), tile.frame.along_y.on_page(cell))
+    (along_x, along_y) =
+      (step_on_page(cell, tile.frame.along_x), step_on_page(cell, tile.frame.along_y))
     along_x.x > 0 and along_x.y == 0 and along_y.x == 0 and along_y.y > 0
   }
 }
@@ -69,15 +73,17 @@ pub proof fn tile_is_smallest(cell: Cell, columns: Int, rows: Int) {
   spec slide = on_page(cell, columns, rows)
 
   claim if Tile(cell) returns tile {
-    (if slide.x > 0 and slide.y == 0 { slide.x >= tile.frame.along_x.on_page(cell).x })
-      and if slide.x == 0 and slide.y > 0 { slide.y >= tile.frame.along_y.on_page(cell).y }
+    (if slide.x > 0 and slide.y == 0 { slide.x >= step_on_page(cell, tile.frame.along_x).x })
+      and if slide.x == 0 and slide.y > 0 { slide.y >= step_on_page(cell, tile.frame.along_y).y }
   }
 
-  if cell.repeat?.layout is some(:drop(f)) and f.is_equal_to(-rows, columns) {
+  if cell.kind is :staggered(given) and given.layout is :drop(f) and f.is_equal_to(-rows, columns) {
     equal_is_a_multiple(f, -rows, columns)
   }
 
-  if cell.repeat?.layout is some(:brick(f)) and f.is_equal_to(-columns, rows) {
+  if cell.kind is :staggered(given)
+      and given.layout is :brick(f)
+      and f.is_equal_to(-columns, rows) {
     equal_is_a_multiple(f, -columns, rows)
   }
 }
@@ -86,8 +92,8 @@ pub proof fn tile_is_smallest(cell: Cell, columns: Int, rows: Int) {
 pub proof fn tile_measures_the_page(cell: Cell, x: Int, y: Int) {
   claim if Tile(cell) returns tile {
     on_page(cell, x, y) == ExactPlace { x: tile.across(x, y), y: tile.down(x, y) }
-      and tile.frame.along_x.on_page(cell).x == tile.area
-      and tile.frame.along_y.on_page(cell).y == tile.area
+      and step_on_page(cell, tile.frame.along_x).x == tile.area
+      and step_on_page(cell, tile.frame.along_y).y == tile.area
   }
 }
 

@@ -1,7 +1,7 @@
 import random
 
-import ../cell { PagePoint }
 import ../group { Group }
+import ../page { PagePoint }
 import ../pattern { Pattern }
 import ../point { Point, max_number }
 import ../shape { Shape }

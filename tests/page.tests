@@ -1,7 +1,8 @@
 import random
 
-import ../cell { Cell, PageMatrix, PagePoint }
+import ../cell { Cell }
 import ../group { Group }
+import ../page { PageMatrix, PagePoint }
 import ../pattern { Pattern }
 import ../point { Point }
 import ../shape { Shape }

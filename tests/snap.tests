@@ -1,7 +1,8 @@
 import random
 
-import ../cell { Cell, PagePoint }
+import ../cell { Cell }
 import ../group { Group }
+import ../page { PagePoint }
 import ../pattern { Pattern }
 import ../point { Point }
 import ../transform { Operation, Transform, identity }

@@ -1,4 +1,4 @@
-// Cells as textile designers give them, by an upright width and height.
+// The exact shapes of drops, bricks and diamonds, whatever their size.
 
 import ./fraction { Fraction, equal_is_a_multiple }
 import ./group { Lattice }
@@ -14,18 +14,10 @@ internal const one_half: Offset = Fraction(1, 2)
 // A backward half brick has the sides (width, 0) and (-width / 2, height). It's only made by
 // stretching a cell of 120 degrees.
 pub type Layout = drop(Offset) | brick(Offset) | backward_half_brick | diamond
-pub data Repeat { width: F64, height: F64, layout: Layout }
-
-pub spec fn is_length(length: F64) -> Bool { 0.0 < length < F64.infinity() }
 
 // Whether numerator / over is at least 0 and below 1, and can be written over 1,000 or less.
 pub spec fn is_offset(numerator: Int, over: Int) -> Bool {
   over != 0 and any f: Fraction { f.denominator <= 1000 and f.is_equal_to(numerator, over) }
-}
-
-internal fn check_size(width: F64, height: F64) fails Problem {
-  if not (width > 0.0 and width.is_finite()) { fail Problem.impossible_width }
-  if not (height > 0.0 and height.is_finite()) { fail Problem.impossible_height }
 }
 
 internal fn offset_of(numerator: Int, over: Int) -> Offset fails Problem {
@@ -44,15 +36,6 @@ internal fn offset_of(numerator: Int, over: Int) -> Offset fails Problem {
   }
 
   Offset.of(lowest) else fail Problem.fraction_too_fine
-}
-
-internal fn Repeat.suits(self, lattice: Lattice) -> Bool {
-  match lattice {
-    :oblique => true
-    :rhombic => @layout is :diamond
-    :rectangular | :square => @layout is :diamond and @width == @height
-    :hexagonal => false
-  }
 }
 
 // Returns how many of the cell's widths and heights make its tile, before any quarter turns.
