@@ -113,7 +113,7 @@ internal fn Angled.as_half_brick(self) -> Staggered {
   Staggered {
     width: @a,
     height: @second_side().y,
-    layout: if @degrees == 60.0 { :brick(one_half) } else { :backward_half_brick },
+    layout: :brick(one_half, if @degrees == 60.0 { :forward } else { :backward }),
   }
 }
 

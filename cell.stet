@@ -5,7 +5,7 @@ part drawing, resize, snap
 import ./angled { Angled }
 import ./group { Lattice }
 import ./kind { Kind }
-import ./layout { is_offset, offset_of }
+import ./layout { Layout, Offset, is_offset, offset_of }
 import ./page { Axis, PageMatrix, PagePoint, QuarterTurns, nearest }
 import ./point { Point }
 import ./problem { Problem }
@@ -48,10 +48,7 @@ pub fn Cell.drop(width: F64, height: F64, numerator: Int, over: Int) -> Cell fai
     result.kind is :staggered(given) and given.layout is :drop(f) and f.is_equal_to(numerator, over)
   }
 
-  check_size(width, height)
-  offset = offset_of(numerator, over)
-  if numerator == 0 { return Cell(width, height) }
-  cell_of(:staggered(Staggered { width, height, layout: :drop(offset) }))
+  offset_cell(width, height, numerator, over, offset => :drop(offset))
 }
 
 // Returns the cell whose sides are (width, 0) and (f * width, height), where f is numerator / over.
@@ -60,14 +57,25 @@ pub fn Cell.brick(width: F64, height: F64, numerator: Int, over: Int) -> Cell fa
   claim if succeeds and numerator == 0 { Cell(width, height) returns plain and result == plain }
   claim if succeeds and numerator != 0 {
     result.kind is :staggered(given)
-      and given.layout is :brick(f)
+      and given.layout is :brick(f, :forward)
       and f.is_equal_to(numerator, over)
   }
 
+  offset_cell(width, height, numerator, over, offset => :brick(offset, :forward))
+}
+
+// Returns a drop or a brick, which by 0 is just a rectangle.
+fn offset_cell(
+  width: F64,
+  height: F64,
+  numerator: Int,
+  over: Int,
+  layout_by: pure fn(Offset) -> Layout,
+) -> Cell fails Problem {
   check_size(width, height)
   offset = offset_of(numerator, over)
   if numerator == 0 { return Cell(width, height) }
-  cell_of(:staggered(Staggered { width, height, layout: :brick(offset) }))
+  cell_of(:staggered(Staggered { width, height, layout: layout_by(offset) }))
 }
 
 // Returns the cell whose sides are (width / 2, height / 2) and (-width / 2, height / 2). The

@@ -11,9 +11,9 @@ pub type Offset = Fraction where it.denominator <= max_denominator
 
 internal const one_half: Offset = Fraction(1, 2)
 
-// A backward half brick has the sides (width, 0) and (-width / 2, height). It's only made by
-// stretching a cell of 120 degrees.
-pub type Layout = drop(Offset) | brick(Offset) | backward_half_brick | diamond
+// Which way a brick's rows slide. Only stretching a cell of 120 degrees makes a backward one.
+pub type Direction = forward | backward
+pub type Layout = drop(Offset) | brick(Offset, Direction) | diamond
 
 // Whether numerator / over is at least 0 and below 1, and can be written over 1,000 or less.
 pub spec fn is_offset(numerator: Int, over: Int) -> Bool {
@@ -38,33 +38,29 @@ internal fn offset_of(numerator: Int, over: Int) -> Offset fails Problem {
   Offset.of(lowest) else fail Problem.fraction_too_fine
 }
 
-// Returns how many of the cell's widths and heights make its tile, before any quarter turns.
-internal fn Layout.columns_and_rows(self) -> (Int, Int) {
-  match self {
-    :drop(offset) => (Int(offset.denominator), 1)
-    :brick(offset) => (1, Int(offset.denominator))
-    :backward_half_brick => (1, 2)
-    :diamond => (1, 1)
-  }
-}
-
 pub type Small = Int where -max_denominator <= it <= max_denominator
 
 // The cell's exact shape. The point (x, y) is (xx * x + xy * y) / over widths along the page's x
 // axis, and (yx * x + yy * y) / over heights along its y axis.
 internal data Sides { xx: Small, xy: Small, yx: Small, yy: Small, over: Small }
 
+// This alone says what shape each layout has. Its sides, angle and tile are worked out from this.
 internal fn Layout.sides(self) -> Sides {
   match self {
     :drop(offset) => {
       over = Int(offset.denominator)
       Sides { xx: over, xy: 0, yx: Int(offset.numerator), yy: over, over }
     }
-    :brick(offset) => {
-      over = Int(offset.denominator)
-      Sides { xx: over, xy: Int(offset.numerator), yx: 0, yy: over, over }
+    :brick(offset, direction) => {
+      (slide, over) = (Int(offset.numerator), Int(offset.denominator))
+      Sides {
+        xx: over,
+        xy: if direction == :forward { slide } else { -slide },
+        yx: 0,
+        yy: over,
+        over,
+      }
     }
-    :backward_half_brick => Sides { xx: 2, xy: -1, yx: 0, yy: 2, over: 2 }
     :diamond => Sides { xx: 1, xy: -1, yx: 1, yy: 1, over: 2 }
   }
 }

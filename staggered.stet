@@ -12,25 +12,29 @@ import ./transform { Slide, Transform }
 internal data Staggered { width: F64, height: F64, layout: Layout }
 
 internal fn Staggered.rounded_sides_and_angle(self) -> (F64, F64, F64) {
-  (width, height) = (@width, @height)
-  match @layout {
-    :drop(offset) => {
-      f = F64(offset.numerator) / F64(offset.denominator)
-      (width.hypot(f * height), height, (width / height).atan2(f).to_degrees())
-    }
-    :brick(offset) => {
-      f = F64(offset.numerator) / F64(offset.denominator)
-      (width, height.hypot(f * width), (height / width).atan2(f).to_degrees())
-    }
-    :backward_half_brick =>
-      (width, height.hypot(0.5 * width), (height / width).atan2(-0.5).to_degrees())
-    :diamond => {
-      // Scaling by a power of two keeps a tiny side from rounding to 0, and a huge one finite.
-      (_, power) = max(width, height).frexp()
-      side = width.ldexp(-power).hypot(height.ldexp(-power)).ldexp(power - 1)
-      (side, side, 2.0 * width.atan2(height).to_degrees())
-    }
+  s = @layout.sides()
+  if s.xy == 0 {
+    (first, degrees) = leaning_side(F64(s.yx) / F64(s.over), along: @height, across: @width)
+    return (first, @height, degrees)
   }
+
+  if s.yx == 0 {
+    (second, degrees) = leaning_side(F64(s.xy) / F64(s.over), along: @width, across: @height)
+    return (@width, second, degrees)
+  }
+
+  // Neither side is along an axis, so they mirror each other in the y axis. Scaling by a power of
+  // two keeps a tiny side from rounding to 0, and a huge one finite.
+  (x, y) = (F64(s.xx) * @width, F64(s.yx) * @height)
+  (_, power) = max(x, y).frexp()
+  side = (x.ldexp(-power).hypot(y.ldexp(-power)) / F64(s.over)).ldexp(power)
+  (side, side, 2.0 * x.atan2(y).to_degrees())
+}
+
+// Where one side of a cell runs `along` an axis, the other goes `across` it and leans by a fraction
+// of that side. Returns the leaning side's length, and the angle between the two.
+fn leaning_side(lean: F64, along: F64, across: F64) -> (F64, F64) {
+  (across.hypot(lean * along), (across / along).atan2(lean).to_degrees())
 }
 
 internal fn Staggered.suits(self, lattice: Lattice) -> Bool {
@@ -112,20 +116,28 @@ internal fn Staggered.just_beyond(self, place: PagePoint, sign_x: F64, sign_y: F
   Point(nearest(x * steps), nearest(y * steps), window_steps)
 }
 
+// A side of the cell that's along an axis is a side of the tile too. Otherwise the tile's side
+// takes as many of each as cancel across that axis, and no fewer will, since an offset is in lowest
+// terms.
 internal fn Staggered.frame(self) -> Frame {
-  match @layout {
-    :drop(f) => frame_of((Int(f.denominator), -Int(f.numerator)), (0, 1))
-    :brick(f) => frame_of((1, 0), (-Int(f.numerator), Int(f.denominator)))
-    :backward_half_brick => frame_of((1, 0), (1, 2))
-    :diamond => frame_of((1, -1), (1, 1))
-  }
+  s = @layout.sides()
+  frame_of(
+    along_x: if s.yx == 0 { (1, 0) } else { (s.yy, -s.yx) },
+    along_y: if s.xy == 0 { (0, 1) } else { (-s.xy, s.xx) },
+  )
 }
 
 internal fn Staggered.stretched_to(self, length: F64, axis: Axis) -> Staggered {
-  (columns, rows) = @layout.columns_and_rows()
+  (s, frame) = (@layout.sides(), @frame())
   match axis {
-    :x => Staggered { ..self, width: length / F64(columns) }
-    :y => Staggered { ..self, height: length / F64(rows) }
+    :x => {
+      widths = F64(s.xx * frame.along_x.columns + s.xy * frame.along_x.rows) / F64(s.over)
+      Staggered { ..self, width: length / widths }
+    }
+    :y => {
+      heights = F64(s.yx * frame.along_y.columns + s.yy * frame.along_y.rows) / F64(s.over)
+      Staggered { ..self, height: length / heights }
+    }
   }
 }
 

@@ -35,8 +35,8 @@ spec fn on_unturned_page(cell: Cell, x: Int, y: Int) -> ExactPlace {
     :angled(given) => ExactPlace { x: if given.degrees == 60.0 { 2 * x + y } else { 2 * x - y }, y }
     :staggered(given) => match given.layout {
       :drop(f) => ExactPlace { x, y: f.numerator * x + f.denominator * y }
-      :brick(f) => ExactPlace { x: f.denominator * x + f.numerator * y, y }
-      :backward_half_brick => ExactPlace { x: 2 * x - y, y }
+      :brick(f, :forward) => ExactPlace { x: f.denominator * x + f.numerator * y, y }
+      :brick(f, :backward) => ExactPlace { x: f.denominator * x - f.numerator * y, y }
       :diamond => ExactPlace { x: x - y, y: x + y }
     }
   }
@@ -77,14 +77,13 @@ pub proof fn tile_is_smallest(cell: Cell, columns: Int, rows: Int) {
       and if slide.x == 0 and slide.y > 0 { slide.y >= step_on_page(cell, tile.frame.along_y).y }
   }
 
-  if cell.kind is :staggered(given) and given.layout is :drop(f) and f.is_equal_to(-rows, columns) {
-    equal_is_a_multiple(f, -rows, columns)
-  }
-
-  if cell.kind is :staggered(given)
-      and given.layout is :brick(f)
-      and f.is_equal_to(-columns, rows) {
-    equal_is_a_multiple(f, -columns, rows)
+  if cell.kind is :staggered(given) {
+    match given.layout {
+      :drop(f) if f.is_equal_to(-rows, columns) => equal_is_a_multiple(f, -rows, columns)
+      :brick(f, :forward) if f.is_equal_to(-columns, rows) => equal_is_a_multiple(f, -columns, rows)
+      :brick(f, :backward) if f.is_equal_to(columns, rows) => equal_is_a_multiple(f, columns, rows)
+      else => {}
+    }
   }
 }
 
