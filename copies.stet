@@ -69,8 +69,6 @@ pub fn Pattern.copies(self, motif: Shape, window: Shape, max_tries: Size? = none
   copies
 }
 
-const ordinary_reach = 100_000_000
-
 // Whether each point has a denominator of at most a billion, and is within a hundred million cells
 // of the origin each way.
 pub spec fn is_ordinary(shape: Shape) -> Bool {
@@ -180,36 +178,36 @@ fn copies_by(operation: Operation, motif: Shape, window: Shape) -> List<MotifCop
   claim if is_ordinary(motif) and is_ordinary(window) { succeeds }
 
   var copies = List<MotifCopy>()
-  from = cells_around(operation, motif)
-  prove if is_ordinary(motif) { from.is_inside(cells_within(2 * ordinary_reach)) } by {
+  footprint = cells_around(operation, motif)
+  prove if is_ordinary(motif) { footprint.is_inside(cells_within(2 * ordinary_reach)) } by {
     stays_near(motif, operation)
   }
 
   prove every motion: Motion {
     if motion.operation == operation and reaches(motion, motif, window) {
-      touches(motion, from, window)
+      touches(motion, footprint, window)
     }
   } by {
-    slid_cells_are_touched(motif.region(), motion, window.region(), from.cells())
+    slid_cells_are_touched(motif.region(), motion, window.region(), footprint.cells())
   }
 
-  slides = slides_to_try(from, window)
-  block = cells_around(identity, motif)
+  slides = slides_to_try(footprint, window)
+  around = cells_around(identity, motif)
   proof identity_moves_nothing(motif.region())
-  prove if is_ordinary(motif) { block.is_inside(cells_within(ordinary_reach)) } by {
+  prove if is_ordinary(motif) { around.is_inside(cells_within(ordinary_reach)) } by {
     stays_near(motif, operation)
   }
 
-  bounds = block.outline()
+  bounds = around.outline()
   var band = Block { ..slides, last_row: slides.first_row - 1 }
   for row in slides.first_row..slides.last_row + 1 {
     invariant are_in_order(copies)
     invariant every listed in copies { reaches(motion_of(listed.transform), motif, window) }
-    invariant band.first_row <= row and loses_none(band, slides, from, window)
+    invariant band.first_row <= row and loses_none(band, slides, footprint, window)
     invariant slides.first_column <= band.first_column and band.last_column <= slides.last_column
     invariant has_all_before(copies, operation, motif, window, slides.first_column, row)
 
-    if row > band.last_row { band = band_at(row, slides, from, window) }
+    if row > band.last_row { band = band_at(row, slides, footprint, window) }
     for column in band.first_column..band.last_column + 1 {
       invariant has_all_before(copies, operation, motif, window, column, row)
       invariant every listed in copies { reaches(motion_of(listed.transform), motif, window) }
@@ -231,7 +229,7 @@ fn copies_by(operation: Operation, motif: Shape, window: Shape) -> List<MotifCop
       prove if view.region().overlaps(motif.region()) {
         view.region().overlaps(bounds.region())
       } by {
-        outline_is_overlapped(block.cells(), bounds.region(), motif.region(), view.region())
+        outline_is_overlapped(around.cells(), bounds.region(), motif.region(), view.region())
       }
 
       if view.meets(bounds) and view.meets(motif) {
@@ -244,96 +242,36 @@ fn copies_by(operation: Operation, motif: Shape, window: Shape) -> List<MotifCop
   copies
 }
 
-// A point is at most max_number / 2 cells from the origin, and a turn can double that.
-const max_slide = max_number / 2 + max_number
-
-// A block of whole cells, or of slides by whole cells.
-data Block { first_column: Int, last_column: Int, first_row: Int, last_row: Int }
-
-// One of these for each of a pattern's operations adds up to less than an i128 holds.
-type BlockSize = i128 where -max_block_size <= it <= max_block_size
-const max_block_size = i128.max_value() / max_operations
-
-fn Block.size(self) -> BlockSize {
-  proved require @is_inside(cells_within(max_slide))
-
-  (i128(@last_column) - @first_column + 1) * (i128(@last_row) - @first_row + 1)
-}
-
-fn Block.outline(self) -> Shape fails Problem {
-  proved require @is_inside(cells_within(2 * max_slide))
-  claim if succeeds { @cells().has_outline(result.region()) }
-  claim if @is_inside(cells_within(ordinary_reach)) { succeeds }
-
-  Shape.box(@first_column, @first_row, @last_column + 1, @last_row + 1)
-}
-
-// Returns the slides after which the cells `from` and the window's bounds have a cell in common.
-fn slides_to_try(from: Block, window: Shape) -> Block {
-  proved require from.is_inside(cells_within(max_number))
+// Returns the slides after which the footprint and the window's bounds have a cell in common.
+fn slides_to_try(footprint: Block, window: Shape) -> Block {
+  proved require footprint.is_inside(cells_within(max_number))
   claim result.is_inside(cells_within(max_slide))
   claim every motion: Motion {
-    if touches(motion, from, window) { result.cells().has(motion.column, motion.row) }
+    if touches(motion, footprint, window) { result.cells().has(motion.column, motion.row) }
   }
 
-  claim if from.is_inside(cells_within(2 * ordinary_reach)) and is_ordinary(window) {
+  claim if footprint.is_inside(cells_within(2 * ordinary_reach)) and is_ordinary(window) {
     result.is_inside(cells_within(3 * ordinary_reach))
   }
 
-  to = cells_around(identity, window)
+  target = cells_around(identity, window)
   proof identity_moves_nothing(window.region())
-  prove if is_ordinary(window) { to.is_inside(cells_within(ordinary_reach)) } by {
+  prove if is_ordinary(window) { target.is_inside(cells_within(ordinary_reach)) } by {
     stays_near(window, identity)
   }
 
   prove every motion: Motion {
-    if touches(motion, from, window) {
-      slides_between(from.cells(), to.cells()).has(motion.column, motion.row)
+    if touches(motion, footprint, window) {
+      slides_between(footprint.cells(), target.cells()).has(motion.column, motion.row)
     }
   } by {
-    slide_is_bounded(motion, window.region(), from.cells(), to.cells())
+    slide_is_bounded(motion, window.region(), footprint.cells(), target.cells())
   }
 
   Block {
-    first_column: to.first_column - from.last_column,
-    last_column: to.last_column - from.first_column,
-    first_row: to.first_row - from.last_row,
-    last_row: to.last_row - from.first_row,
+    first_column: target.first_column - footprint.last_column,
+    last_column: target.last_column - footprint.first_column,
+    first_row: target.first_row - footprint.last_row,
+    last_row: target.last_row - footprint.first_row,
   }
-}
-
-// Returns the smallest block that holds the operation's copy of the shape.
-fn cells_around(operation: Operation, shape: Shape) -> Block {
-  spec moved = shape.region().moved(unslid(operation))
-  claim result.is_inside(
-    cells_within(if operation == identity { max_number / 2 } else { max_number })
-  )
-  claim result.cells().holds_corners(moved)
-  claim every cells: Cells {
-    if cells.holds_corners(moved) { result.is_inside(cells) }
-  }
-
-  start = operation.cell_of(shape.points[0])
-  prove moved.corners[0] == spot(shape.points[0]).moved(unslid(operation))
-  prove start.0 == moved.corners[0].column() and start.1 == moved.corners[0].row()
-  var block = Block {
-    first_column: start.0,
-    last_column: start.0,
-    first_row: start.1,
-    last_row: start.1,
-  }
-
-  for index, point in shape.points {
-    invariant every done in 0..index { block.cells().holds(moved.corners[done]) }
-
-    (column, row) = operation.cell_of(point)
-    prove moved.corners[index] == spot(point).moved(unslid(operation))
-    prove column == moved.corners[index].column() and row == moved.corners[index].row()
-    block.first_column = min(block.first_column, column)
-    block.last_column = max(block.last_column, column)
-    block.first_row = min(block.first_row, row)
-    block.last_row = max(block.last_row, row)
-  }
-
-  block
 }

@@ -2,6 +2,7 @@
 
 part bands, copies, fold, placements, roller, proofs/copies, proofs/placements, proofs/roller
 
+import ./block { Block, End, cells_around, cells_within, max_slide, ordinary_reach }
 import ./cell { Cell, is_length }
 import ./group { Group, all_keep, generate, has_mirrored_last, is_group, max_operations }
 import ./plane {

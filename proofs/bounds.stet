@@ -142,13 +142,13 @@ proof fn seen_from(s: Spot, corner: Spot, x: Int, y: Int) {
   claim (s.run(corner) > 0) == (s.column() < x) and (s.rise(corner) > 0) == (s.row() < y)
 }
 
-// Returns the slides after which the cells `from` have one in common with the cells `to`.
-pub spec fn slides_between(from: Cells, to: Cells) -> Cells {
+// Returns the slides after which the footprint has a cell in common with the target.
+pub spec fn slides_between(footprint: Cells, target: Cells) -> Cells {
   Cells {
-    first_column: to.first_column - from.last_column,
-    last_column: to.last_column - from.first_column,
-    first_row: to.first_row - from.last_row,
-    last_row: to.last_row - from.first_row,
+    first_column: target.first_column - footprint.last_column,
+    last_column: target.last_column - footprint.first_column,
+    first_row: target.first_row - footprint.last_row,
+    last_row: target.last_row - footprint.first_row,
   }
 }
 
@@ -170,12 +170,17 @@ pub spec fn Cells.touch(self, region: Region) -> Bool {
   any s: Spot { region.covers(s) and @holds(s) }
 }
 
-pub proof fn slid_cells_are_touched(motif: Region, motion: Motion, window: Region, from: Cells) {
-  require from.holds_corners(motif.moved(unslid(motion.operation)))
+pub proof fn slid_cells_are_touched(
+  motif: Region,
+  motion: Motion,
+  window: Region,
+  footprint: Cells,
+) {
+  require footprint.holds_corners(motif.moved(unslid(motion.operation)))
   require window.overlaps(motif.moved(motion))
-  claim from.slid(motion).touch(window)
+  claim footprint.slid(motion).touch(window)
 
-  spec slid = from.slid(motion)
+  spec slid = footprint.slid(motion)
   prove every index in 0..motif.corners.size { slid.holds(motif.moved(motion).corners[index]) } by {
     slide_moves_cell(motif.corners[index], motion)
   }
@@ -187,15 +192,15 @@ pub proof fn slid_cells_are_touched(motif: Region, motion: Motion, window: Regio
   }
 }
 
-pub proof fn slide_is_bounded(motion: Motion, window: Region, from: Cells, to: Cells) {
-  require from.slid(motion).touch(window), to.holds_corners(window)
-  claim slides_between(from, to).has(motion.column, motion.row)
+pub proof fn slide_is_bounded(motion: Motion, window: Region, footprint: Cells, target: Cells) {
+  require footprint.slid(motion).touch(window), target.holds_corners(window)
+  claim slides_between(footprint, target).has(motion.column, motion.row)
 
   // The shared spot's cell is in both blocks.
   prove every s: Spot {
-    if window.covers(s) { to.holds(s) }
+    if window.covers(s) { target.holds(s) }
   } by {
-    cover_is_held(to, window, s)
+    cover_is_held(target, window, s)
   }
 }
 

@@ -32,15 +32,6 @@ proof fn alike_only_if_repeated(a: Transform, b: Transform, motif: Shape) {
   }
 }
 
-spec fn Block.cells(self) -> Cells {
-  Cells {
-    first_column: @first_column,
-    last_column: @last_column,
-    first_row: @first_row,
-    last_row: @last_row,
-  }
-}
-
 spec fn has_slide(copies: [MotifCopy], motion: Motion) -> Bool {
   any listed in copies { motion_of(listed.transform) == motion }
 }
@@ -117,15 +108,6 @@ proof fn lands_alike(point: Point, a: Motion, b: Motion) {
   claim spot(point).moved(a) == spot(point).moved(b)
 }
 
-// The cells that are at most this many from the origin, each way.
-spec fn cells_within(reach: Int) -> Cells {
-  Cells { first_column: -reach, last_column: reach, first_row: -reach, last_row: reach }
-}
-
-spec fn Block.is_inside(self, cells: Cells) -> Bool {
-  cells.has(@first_column, @first_row) and cells.has(@last_column, @last_row)
-}
-
 // A turn can double a coordinate, and a glide adds half a cell.
 proof fn stays_near(shape: Shape, operation: Operation) {
   require is_ordinary(shape)
@@ -169,21 +151,21 @@ proof fn point_fits(point: Point, back: Transform) {
   claim back.keeps_in_range(point)
 }
 
-// Whether the motion's slide brings one of the cells `from` to the window.
-spec fn touches(motion: Motion, from: Block, window: Shape) -> Bool {
-  from.cells().slid(motion).touch(window.region())
+// Whether the motion's slide brings the footprint to the window.
+spec fn touches(motion: Motion, footprint: Block, window: Shape) -> Bool {
+  footprint.cells().slid(motion).touch(window.region())
 }
 
-spec fn all_miss(slides: Block, from: Block, window: Shape) -> Bool {
+spec fn all_miss(slides: Block, footprint: Block, window: Shape) -> Bool {
   every motion: Motion {
-    if touches(motion, from, window) { not slides.cells().has(motion.column, motion.row) }
+    if touches(motion, footprint, window) { not slides.cells().has(motion.column, motion.row) }
   }
 }
 
-// Whether the band has each of the slides in its rows that brings those cells to the window.
-spec fn loses_none(band: Block, slides: Block, from: Block, window: Shape) -> Bool {
+// Whether the band has each of the slides in its rows that brings the footprint to the window.
+spec fn loses_none(band: Block, slides: Block, footprint: Block, window: Shape) -> Bool {
   every motion: Motion {
-    if touches(motion, from, window)
+    if touches(motion, footprint, window)
         and slides.cells().has(motion.column, motion.row)
         and band.first_row <= motion.row <= band.last_row {
       band.cells().has(motion.column, motion.row)
