@@ -1,7 +1,5 @@
-// Skipping the slides that leave a motif far from a slanted window. An upright strip can run
-// diagonally through the cells, and then fills hardly any of its bounds.
-//
-// A footprint is the block of cells around one operation's copy of the motif, before any slide.
+// Skipping the slides that leave a copy's footprint clear of a slanted window. An upright strip can
+// run diagonally through the cells, and then fills hardly any of its bounds.
 
 part of pattern
 
@@ -16,7 +14,7 @@ fn band_at(row: Int, slides: Block, footprint: Block, window: Shape) -> Block {
   proved require slides.is_inside(cells_within(max_slide)),
     footprint.is_inside(cells_within(max_slide))
   proved require slides.first_row <= row <= slides.last_row
-  claim result.first_row == row and row <= result.last_row
+  claim result.first_row == row and row <= result.last_row <= slides.last_row
   claim slides.first_column <= result.first_column and result.last_column <= slides.last_column
   claim loses_none(result, slides, footprint, window)
 

@@ -1,6 +1,14 @@
 // A wallpaper group on a cell that suits it.
 
-part bands, copies, fold, placements, roller, proofs/copies, proofs/placements, proofs/roller
+part bands
+part copies
+part fold
+part placements
+part roller
+part search
+part proofs/copies
+part proofs/placements
+part proofs/roller
 
 import ./block { Block, End, cells_around, cells_within, max_slide, ordinary_reach }
 import ./cell { Cell, is_length }

@@ -36,20 +36,52 @@ spec fn has_slide(copies: [MotifCopy], motion: Motion) -> Bool {
   any listed in copies { motion_of(listed.transform) == motion }
 }
 
-// Whether each copy by the operation that reaches the window is listed, up to this column and row.
-spec fn has_all_before(
+// Whether each copy is by the operation and reaches the window, and they're in order.
+spec fn Search.has_found(self, copies: [MotifCopy], operation: Operation) -> Bool {
+  are_in_order(copies) and every listed in copies {
+    listed.transform.operation == operation
+      and listed.handedness == operation.handedness()
+      and reaches(motion_of(listed.transform), @motif, @window)
+  }
+}
+
+// Whether the copies are just the operation's that reach the window, in the rows before this one.
+spec fn Search.has_listed_rows(self, copies: [MotifCopy], operation: Operation, row: Int) -> Bool {
+  @has_found(copies, operation)
+    and (every listed in copies { listed.transform.row < row })
+    and every motion: Motion {
+      if motion.operation == operation and reaches(motion, @motif, @window) and motion.row < row {
+        has_slide(copies, motion)
+      }
+    }
+}
+
+// The same, but also in this row's columns before this one.
+spec fn Search.has_listed_up_to(
+  self,
   copies: [MotifCopy],
   operation: Operation,
-  motif: Shape,
-  window: Shape,
   column: Int,
   row: Int,
 ) -> Bool {
+  @has_found(copies, operation)
+    and (every listed in copies { comes_before(listed.transform, column, row) })
+    and every motion: Motion {
+      if motion.operation == operation
+          and reaches(motion, @motif, @window)
+          and (motion.row < row or (motion.row == row and motion.column < column)) {
+        has_slide(copies, motion)
+      }
+    }
+}
+
+// Whether the band has each slide in its rows that brings the operation's copy to the window.
+spec fn Search.spans_rows(self, band: Block, operation: Operation) -> Bool {
   every motion: Motion {
     if motion.operation == operation
-        and reaches(motion, motif, window)
-        and (motion.row < row or (motion.row == row and motion.column < column)) {
-      has_slide(copies, motion)
+        and reaches(motion, @motif, @window)
+        and band.first_row <= motion.row <= band.last_row {
+      band.first_column <= motion.column <= band.last_column
     }
   }
 }
@@ -135,6 +167,12 @@ proof fn point_stays_near(point: Point, operation: Operation) {
 proof fn floor_is_within(n: Int, half: Int, reach: Int) {
   require half > 0, -2 * reach * half <= n <= (2 * reach + 1) * half
   claim -reach <= n.floor_div(2 * half) <= reach
+}
+
+// Whether no slide is longer than one between ordinary shapes. The block may have no columns.
+spec fn are_ordinary_slides(slides: Block) -> Bool {
+  -3 * ordinary_reach <= min(slides.first_column, slides.first_row)
+    and max(slides.last_column, slides.last_row) <= 3 * ordinary_reach
 }
 
 proof fn view_fits(window: Shape, transform: Transform, back: Transform) {
