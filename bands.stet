@@ -75,3 +75,21 @@ fn is_clear(slides: Block, footprint: Block, window: Shape) -> Bool {
 
   not window.meets(outline)
 }
+
+// Whether none of the slides brings the footprint to the window.
+spec fn all_miss(slides: Block, footprint: Block, window: Shape) -> Bool {
+  every motion: Motion {
+    if touches(motion, footprint, window) { not slides.cells().has(motion.column, motion.row) }
+  }
+}
+
+// Whether the band has each of the slides in its rows that brings the footprint to the window.
+spec fn loses_none(band: Block, slides: Block, footprint: Block, window: Shape) -> Bool {
+  every motion: Motion {
+    if touches(motion, footprint, window)
+        and slides.cells().has(motion.column, motion.row)
+        and band.first_row <= motion.row <= band.last_row {
+      band.cells().has(motion.column, motion.row)
+    }
+  }
+}

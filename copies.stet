@@ -9,7 +9,7 @@ pub data MotifCopy { transform: Transform, handedness: Handedness }
 // each of the motif's points in the same place, only one is listed, which is unmirrored if any is.
 //
 // At most, it tries each operation in each cell where the bounds of the motif and the window could
-// overlap. If that would be more than `max_tries` placements, it fails before it tries any.
+// overlap. If that would be more than `max_tries` tries, it fails before it makes any.
 pub fn Pattern.copies(self, motif: Shape, window: Shape, max_tries: Size? = none) -> List<MotifCopy>
     fails Problem {
   claim if succeeds {
@@ -51,7 +51,7 @@ pub fn Pattern.copies(self, motif: Shape, window: Shape, max_tries: Size? = none
     prove every later in more {
       every earlier in copies { not are_alike(later.transform, earlier.transform, motif) }
     } by {
-      alike_only_if_repeated(later.transform, earlier.transform, motif)
+      alike_only_if_merged(later.transform, earlier.transform, motif)
     }
 
     copies.append(more)
@@ -63,7 +63,8 @@ pub fn Pattern.copies(self, motif: Shape, window: Shape, max_tries: Size? = none
     }
   } by {
     if operations.first_where(each => stands_for(each, motion.operation, motif)) is some(kept) {
-      repeated_copy_is_listed(copies, kept, motion, motif, window)
+      prove reaches(stand_in(kept, motion, motif), motif, window)
+      merged_copy_is_listed(copies, kept, motion, motif)
     }
   }
 
@@ -109,45 +110,4 @@ pub spec fn are_alike(a: Transform, b: Transform, motif: Shape) -> Bool {
   every point in motif.points {
     a.exact_x(point) == b.exact_x(point) and a.exact_y(point) == b.exact_y(point)
   }
-}
-
-// Leaves out each operation whose copies an earlier one already makes.
-fn Pattern.distinct_operations(self, motif: Shape) -> List<Operation> {
-  claim result.size <= max_operations
-  claim every operation in result { @operations.has(operation) }
-  claim every i in 0..result.size {
-    every j in 0..i { not repeats(result[i], result[j], motif) }
-  }
-
-  claim every operation in @operations {
-    any kept in result { stands_for(kept, operation, motif) }
-  }
-
-  var distinct = List<Operation>()
-  for index, operation in @operations {
-    invariant every kept in distinct { @operations[..index].has(kept) }
-    invariant every done in @operations[..index] {
-      any kept in distinct { stands_for(kept, done, motif) }
-    }
-
-    proof repeats_itself(operation, motif)
-    if not distinct.any(earlier => repeats(operation, earlier, motif)) { distinct.push(operation) }
-  }
-
-  distinct
-}
-
-// Whether one slide by whole cells takes b's copy of each point onto a's.
-fn repeats(a: Operation, b: Operation, motif: Shape) -> Bool {
-  slide = cells_between(a, b, motif.points[0]) else return false
-  motif.points.all(point => cells_between(a, b, point) == slide)
-}
-
-// Returns the columns and rows from b's copy of the point to a's, if both are whole numbers.
-fn cells_between(a: Operation, b: Operation, point: Point) -> (Int, Int)? {
-  (a_x, a_y) = a.numerators(point)
-  (b_x, b_y) = b.numerators(point)
-  whole = point.denominator()
-  if (a_x - b_x) % whole != 0 or (a_y - b_y) % whole != 0 { return none }
-  ((a_x - b_x) / whole, (a_y - b_y) / whole)
 }

@@ -1,14 +1,7 @@
 // A wallpaper group on a cell that suits it.
 
-part bands
-part copies
-part fold
-part placements
-part roller
-part search
-part proofs/copies
-part proofs/placements
-part proofs/roller
+part bands, copies, distinct, fold, placements, roller, search
+part proofs/distinct, proofs/placements, proofs/roller, proofs/search, proofs/sizes
 
 import ./block { Block, End, cells_around, cells_within, max_slide, ordinary_reach }
 import ./cell { Cell, is_length }

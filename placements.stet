@@ -41,7 +41,7 @@ pub fn Pattern.placements(self, motif: Shape) -> List<MotifCopy> fails Problem {
     prove every later in more {
       every earlier in placements { not are_alike(later.transform, earlier.transform, motif) }
     } by {
-      alike_only_if_repeated(later.transform, earlier.transform, motif)
+      alike_only_if_merged(later.transform, earlier.transform, motif)
     }
 
     placements.append(more)
@@ -53,7 +53,8 @@ pub fn Pattern.placements(self, motif: Shape) -> List<MotifCopy> fails Problem {
     }
   } by {
     if operations.first_where(each => stands_for(each, motion.operation, motif)) is some(kept) {
-      repeated_copy_is_placed(placements, kept, motion, motif, tile)
+      prove starts_in(tile, stand_in(kept, motion, motif), first)
+      merged_copy_is_listed(placements, kept, motion, motif)
     }
   }
 

@@ -194,31 +194,3 @@ proof fn start_is_slid_image(tile: Tile, motion: Motion, first: Point) {
 
   prove spot(first).moved(motion) == slid_spot(image, from.0 + motion.column, from.1 + motion.row)
 }
-
-proof fn repeated_copy_is_placed(
-  copies: [MotifCopy],
-  kept: Operation,
-  motion: Motion,
-  motif: Shape,
-  tile: Tile,
-) {
-  require stands_for(kept, motion.operation, motif),
-    places_all_by(copies, kept, motif.points[0], tile)
-  require starts_in(tile, motion, motif.points[0])
-  claim lists(copies, motion, motif)
-
-  if cells_between(motion.operation, kept, motif.points[0]) is some(slide) {
-    spec same = Motion {
-      operation: kept,
-      column: motion.column + slide.0,
-      row: motion.row + slide.1,
-    }
-
-    prove every point in motif.points { spot(point).moved(same) == spot(point).moved(motion) } by {
-      lands_alike(point, motion, same)
-    }
-
-    prove motif.region().moved(same) == motif.region().moved(motion)
-    prove starts_in(tile, same, motif.points[0])
-  }
-}
