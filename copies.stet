@@ -88,6 +88,19 @@ pub spec fn reaches(motion: Motion, motif: Shape, window: Shape) -> Bool {
   window.region().overlaps(motif.region().moved(motion))
 }
 
+// Whether the spot is on some copy of the motif, anywhere in the plane.
+pub spec fn Pattern.inks(self, motif: Shape, s: Spot) -> Bool {
+  opaque
+  any motion: Motion {
+    @operations.has(motion.operation) and is_on_copy(s, motion, motif)
+  }
+}
+
+pub spec fn is_on_copy(s: Spot, motion: Motion, motif: Shape) -> Bool {
+  opaque
+  motif.region().moved(motion).covers(s)
+}
+
 // Whether one of the copies puts each of the motif's points where the motion does, and is
 // unmirrored if the motion is.
 pub spec fn lists(copies: [MotifCopy], motion: Motion, motif: Shape) -> Bool {

@@ -1,7 +1,6 @@
 // The exact shapes of drops, bricks and diamonds, whatever their size.
 
 import ./fraction { Fraction, equal_is_a_multiple }
-import ./group { Lattice }
 import ./problem { Problem }
 
 pub const max_denominator = 1000

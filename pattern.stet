@@ -7,17 +7,14 @@ import ./block { Block, End, cells_around, cells_within, max_slide, ordinary_rea
 import ./cell { Cell, is_length }
 import ./group { Group, all_keep, generate, has_mirrored_last, is_group, max_operations }
 import ./plane {
-  Cells, Motion, Region, Spot, cover_is_kept, motion_of, outline_is_overlapped,
-  overlap_is_seen_from_motif, slid_cells_are_touched, slide_is_bounded, slides_between, spot,
-  touched_outline_is_overlapped, unslid,
+  Motion, Region, Spot, motion_of, outline_is_overlapped, overlap_is_seen_from_motif,
+  slid_cells_are_touched, slide_is_bounded, slides_between, spot, touched_outline_is_overlapped,
+  unslid,
 }
 import ./point { Point, max_number }
 import ./problem { Problem }
 import ./shape { Shape }
-import ./tile {
-  Tile, has_tile, have_one_frame, outline_covers_tile, slid_spot, tile_is_within_corners,
-  tiles_cover_once,
-}
+import ./tile { Tile, has_tile, have_one_frame, slid_spot, tile_is_within_corners }
 import ./transform { Handedness, Metric, Operation, Transform, identity }
 
 pub type Pattern {

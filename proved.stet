@@ -1,41 +1,19 @@
-// The laws that compare several calls. This file is only here for its proofs.
+// The promises in README.md that no one function's claims can state, under the same headings. The
+// rest are claims on the function or the type that README.md names. Their lemmas are in proofs/.
+
+part proofs/fitting, proofs/folding, proofs/tiling
 
 import ./cell { Cell }
+import ./fraction { equal_is_a_multiple }
 import ./group { Group }
-import ./pattern { Pattern }
-import ./point { Point }
-import ./transform { Operation, Transform, identity }
+import ./pattern { MotifCopy, Pattern, are_alike, is_on_copy, lists, reaches, starts_in }
+import ./plane { Motion, Spot, cover_is_kept, motion_of, spot, turn, turn_is_kept, unslid }
+import ./point { Point, half_is_least }
+import ./shape { Shape }
+import ./tile { ExactPlace, Tile, has_tile, on_page, outline_covers_tile, step_on_page }
+import ./transform { Metric, Operation, Transform, identity, keeps_every_length, slides_add_up }
 
-// A cell is accepted exactly when it has the shape in the README's table, with no tolerance.
-pub proof fn cells_are_matched_exactly(group: Group, cell: Cell) {
-  spec has_equal_sides = match cell.kind {
-    :angled(_) => cell.a == cell.b
-    :staggered(given) => given.layout is :diamond
-  }
-
-  spec has_right_angle = match cell.kind {
-    :angled(_) => cell.degrees == 90.0
-    :staggered(given) => given.layout is :diamond and given.width == given.height
-  }
-
-  claim cell.suits(group.lattice) == match group {
-    :p1 | :p2 => true
-    :pm | :pg | :pmm | :pmg | :pgg => has_right_angle
-    :cm | :cmm => has_equal_sides
-    :p4 | :p4m | :p4g => has_equal_sides and has_right_angle
-    :p3 | :p3m1 | :p31m | :p6 | :p6m => cell.kind is :angled(_)
-      and has_equal_sides
-      and (cell.degrees == 120.0 or cell.degrees == 60.0)
-  }
-}
-
-pub proof fn four_turns_give_back_the_cell(cell: Cell) {
-  claim identical(cell.turned().turned().turned().turned(), cell)
-}
-
-pub proof fn turning_keeps_the_groups(cell: Cell, group: Group) {
-  claim cell.turned().suits(group.lattice) == cell.suits(group.lattice)
-}
+// Folding
 
 // If the group carries one point onto another, they have one representative.
 pub proof fn copies_fold_together(pattern: Pattern, transform: Transform, from: Point, to: Point) {
@@ -105,6 +83,243 @@ pub proof fn folds_to_the_least(pattern: Pattern, transform: Transform, from: Po
   prove identity.image(to) == to
 }
 
+// Cells and groups
+
+// A cell is accepted exactly when it has the shape in the README's table, with no tolerance.
+pub proof fn cells_are_matched_exactly(group: Group, cell: Cell) {
+  spec has_equal_sides = match cell.kind {
+    :angled(_) => cell.a == cell.b
+    :staggered(given) => given.layout is :diamond
+  }
+
+  spec has_right_angle = match cell.kind {
+    :angled(_) => cell.degrees == 90.0
+    :staggered(given) => given.layout is :diamond and given.width == given.height
+  }
+
+  claim cell.suits(group.lattice) == match group {
+    :p1 | :p2 => true
+    :pm | :pg | :pmm | :pmg | :pgg => has_right_angle
+    :cm | :cmm => has_equal_sides
+    :p4 | :p4m | :p4g => has_equal_sides and has_right_angle
+    :p3 | :p3m1 | :p31m | :p6 | :p6m => cell.kind is :angled(_)
+      and has_equal_sides
+      and (cell.degrees == 120.0 or cell.degrees == 60.0)
+  }
+}
+
+pub proof fn four_turns_give_back_the_cell(cell: Cell) {
+  claim identical(cell.turned().turned().turned().turned(), cell)
+}
+
+pub proof fn turning_keeps_the_groups(cell: Cell, group: Group) {
+  claim cell.turned().suits(group.lattice) == cell.suits(group.lattice)
+}
+
+// A symmetry keeps every length, by any measure that the cell may have.
+pub proof fn no_copy_is_stretched(pattern: Pattern, o: Operation, metric: Metric, x: Int, y: Int) {
+  require pattern.operations.has(o), pattern.cell.may_have(metric)
+  claim metric.square(o.xx * x + o.xy * y, o.yx * x + o.yy * y) == metric.square(x, y)
+
+  keeps_every_length(o, metric, x, y)
+}
+
+// A copy is called mirrored exactly when it swaps left turns with right ones.
+pub proof fn mirrored_swaps_left_and_right(a: Spot, b: Spot, c: Spot, transform: Transform) {
+  spec motion = motion_of(transform)
+
+  claim turn(a.moved(motion), b.moved(motion), c.moved(motion))
+    == if transform.handedness() == :same { turn(a, b, c) } else { -turn(a, b, c) }
+
+  turn_is_kept(a, b, c, motion)
+}
+
+// Tiles
+
+pub proof fn tile_is_upright(cell: Cell) {
+  claim if Tile(cell) returns tile {
+    (along_x, along_y) =
+      (step_on_page(cell, tile.frame.along_x), step_on_page(cell, tile.frame.along_y))
+    along_x.x > 0 and along_x.y == 0 and along_y.x == 0 and along_y.y > 0
+  }
+}
+
+// No slide by whole cells along an axis of the page is shorter than the tile's side.
+pub proof fn tile_is_smallest(cell: Cell, columns: Int, rows: Int) {
+  spec slide = on_page(cell, columns, rows)
+
+  claim if Tile(cell) returns tile {
+    (if slide.x > 0 and slide.y == 0 { slide.x >= step_on_page(cell, tile.frame.along_x).x })
+      and if slide.x == 0 and slide.y > 0 { slide.y >= step_on_page(cell, tile.frame.along_y).y }
+  }
+
+  if cell.kind is :staggered(given) {
+    match given.layout {
+      :drop(f) if f.is_equal_to(-rows, columns) => equal_is_a_multiple(f, -rows, columns)
+      :brick(f, :forward) if f.is_equal_to(-columns, rows) => equal_is_a_multiple(f, -columns, rows)
+      :brick(f, :backward) if f.is_equal_to(columns, rows) => equal_is_a_multiple(f, columns, rows)
+      else => {}
+    }
+  }
+}
+
+// So `holds` and `place` are about the rectangle on the page.
+pub proof fn tile_measures_the_page(cell: Cell, x: Int, y: Int) {
+  claim if Tile(cell) returns tile {
+    on_page(cell, x, y) == ExactPlace { x: tile.across(x, y), y: tile.down(x, y) }
+      and step_on_page(cell, tile.frame.along_x).x == tile.area
+      and step_on_page(cell, tile.frame.along_y).y == tile.area
+  }
+}
+
+// Tiles leave no gap and don't overlap, since just one slide by whole tiles brings a spot home.
+pub proof fn tiles_cover_once(tile: Tile, s: Spot, motion: Motion, across: Int, down: Int) {
+  spec away = tile.tiles_to(s.moved(motion))
+
+  claim tile.holds(s.moved(tile.slid(motion, across, down)))
+    == (across == -away.0 and down == -away.1)
+
+  spec (from, to) = (s.moved(motion), s.moved(tile.slid(motion, across, down)))
+  spec whole = tile.area * 2 * s.half
+  prove tile.across(to.x, to.y) == tile.across(from.x, from.y) + across * whole
+  prove tile.down(to.x, to.y) == tile.down(from.x, from.y) + down * whole
+  one_step_is_home(tile.across(from.x, from.y), across, whole)
+  one_step_is_home(tile.down(from.x, from.y), down, whole)
+}
+
+// A spot anywhere in the plane is on some copy of the motif exactly when its place in the tile is
+// on one that's listed for the tile's outline.
+pub proof fn tiles_reproduce_the_pattern(pattern: Pattern, tile: Tile, motif: Shape, s: Spot) {
+  spec away = tile.tiles_to(s)
+  spec homeward = tile.slid(unslid(identity), -away.0, -away.1)
+  spec home = s.moved(homeward)
+
+  claim tile.holds(home)
+  claim if pattern.copies(motif, tile.outline) returns drawn {
+    pattern.inks(motif, s)
+      == any listed in drawn { is_on_copy(home, motion_of(listed.transform), motif) }
+  }
+
+  tiles_cover_once(tile, s, unslid(identity), -away.0, -away.1)
+  outline_covers_tile(tile, home)
+  spec outward = tile.slid(unslid(identity), away.0, away.1)
+  prove home.moved(outward) == s
+
+  // A copy that's on either spot slides to one that's on the other.
+  ink_slides(pattern, motif, s, homeward)
+  ink_slides(pattern, motif, home, outward)
+  ink_is_listed(pattern, motif, tile.outline, home)
+}
+
+// Some slide by whole tiles takes any copy onto a placement.
+pub proof fn every_copy_has_a_placement(pattern: Pattern, motif: Shape, motion: Motion) {
+  require pattern.operations.has(motion.operation)
+  claim if Tile(pattern.cell) returns tile and pattern.placements(motif) returns placements {
+    away = tile.tiles_to(spot(motif.points[0]).moved(motion))
+    lists(placements, tile.slid(motion, -away.0, -away.1), motif)
+  }
+
+  if Tile(pattern.cell) returns tile {
+    spec away = tile.tiles_to(spot(motif.points[0]).moved(motion))
+    tiles_cover_once(tile, spot(motif.points[0]), motion, -away.0, -away.1)
+    prove starts_in(tile, tile.slid(motion, -away.0, -away.1), motif.points[0])
+  }
+}
+
+// No slide by whole tiles takes one placement onto another, or onto itself.
+pub proof fn no_copy_has_two_placements(
+  pattern: Pattern,
+  motif: Shape,
+  i: Int,
+  j: Int,
+  across: Int,
+  down: Int,
+) {
+  claim if Tile(pattern.cell) returns tile
+      and pattern.placements(motif) returns placements
+      and 0 <= i < placements.size
+      and 0 <= j < placements.size
+      and motif.region().moved(tile.slid(motion_of(placements[i].transform), across, down))
+        == motif.region().moved(motion_of(placements[j].transform)) {
+    i == j and across == 0 and down == 0
+  }
+
+  if Tile(pattern.cell) returns tile
+      and pattern.placements(motif) returns placements
+      and 0 <= i < placements.size
+      and 0 <= j < placements.size {
+    only_unslid_are_alike(
+      tile,
+      motif,
+      placements[i].transform,
+      placements[j].transform,
+      across,
+      down,
+    )
+  }
+}
+
+// Rollers
+
+pub proof fn fitting_keeps_the_tile(pattern: Pattern, circumference: F64, point: Point) {
+  claim if pattern.fit_to_roller(circumference) returns fit {
+    Tile(pattern.cell) returns before
+      and Tile(fit.pattern.cell) returns after
+      and after.outline == before.outline
+      and after.area == before.area
+      and after.place(point) == before.place(point)
+  }
+}
+
+pub proof fn fitting_keeps_the_folds(pattern: Pattern, circumference: F64, point: Point) {
+  claim if pattern.fit_to_roller(circumference) returns fit {
+    fit.pattern.fold(point) == pattern.fold(point)
+  }
+}
+
+// Each list has all of the other's copies, and `placements` claims that neither has one twice.
+pub proof fn fitting_keeps_the_placements(pattern: Pattern, circumference: F64, motif: Shape) {
+  claim if pattern.fit_to_roller(circumference) returns fit {
+    pattern.placements(motif) returns before
+      and fit.pattern.placements(motif) returns after
+      and lists_all(after, before, motif)
+      and lists_all(before, after, motif)
+  }
+
+  if pattern.fit_to_roller(circumference) returns fit {
+    // The same argument goes both ways, so no placement is lost and none is gained.
+    placements_carry_over(pattern, fit.pattern, motif)
+    placements_carry_over(fit.pattern, pattern, motif)
+  }
+}
+
+pub proof fn fitting_keeps_the_copies(
+  pattern: Pattern,
+  circumference: F64,
+  motif: Shape,
+  window: Shape,
+) {
+  claim if pattern.fit_to_roller(circumference) returns fit
+      and pattern.copies(motif, window) returns before
+      and fit.pattern.copies(motif, window) returns after {
+    lists_all(after, before, motif) and lists_all(before, after, motif)
+  }
+}
+
+pub spec fn lists_all(copies: [MotifCopy], others: [MotifCopy], motif: Shape) -> Bool {
+  every other in others { lists(copies, motion_of(other.transform), motif) }
+}
+
+// Numbers
+
+pub proof fn one_place_is_one_point(p: Point, q: Point) {
+  require p.x * q.half == q.x * p.half, p.y * q.half == q.y * p.half
+  claim p == q
+
+  half_is_least(p, q)
+  half_is_least(q, p)
+}
+
 pub proof fn inverse_carries_back(transform: Transform, from: Point, to: Point) {
   require transform.carries(from, to)
   claim if transform.inverse() returns back { back.carries(to, from) }
@@ -139,86 +354,4 @@ pub proof fn then_carries_on(
     prove both.slide_in_halves().1 == o.yx * slide.0 + o.yy * slide.1 + next.slide_in_halves().1
     slides_add_up(first, next, both, from, by_way)
   }
-}
-
-proof fn slides_add_up(first: Transform, next: Transform, both: Transform, from: Point, to: Point) {
-  spec o = next.operation
-  spec slide = first.slide_in_halves()
-
-  require first.carries(from, to), first.operation.then(o) == both.operation
-  require both.slide_in_halves().0 == o.xx * slide.0 + o.xy * slide.1 + next.slide_in_halves().0
-  require both.slide_in_halves().1 == o.yx * slide.0 + o.yy * slide.1 + next.slide_in_halves().1
-
-  claim both.exact_x(from) == next.exact_x(to) and both.exact_y(from) == next.exact_y(to)
-}
-
-proof fn images_fold_together(pattern: Pattern, operation: Operation, from: Point, to: Point) {
-  require pattern.operations.has(operation), operation.image(from) == identity.image(to)
-  claim pattern.fold(from) == pattern.fold(to)
-
-  inverse_undoes(operation, from)
-  home_is_alike(operation.inverse(), to)
-  folds_no_later(pattern, operation, from, to)
-  folds_no_later(pattern, operation.inverse(), to, from)
-}
-
-// The representative of `to` is also an image of `from`, whose own is the least of those.
-proof fn folds_no_later(pattern: Pattern, operation: Operation, from: Point, to: Point) {
-  require pattern.operations.has(operation), operation.image(from) == identity.image(to)
-  claim not pattern.fold(to).is_before(pattern.fold(from))
-
-  if pattern.operations.first_where(next => next.image(to) == pattern.fold(to)) is some(next)
-      and operation.then(next) is some(product) {
-    product_does_both(operation, next, product, from)
-    home_is_alike(next, to)
-    prove product.image(from) == pattern.fold(to)
-  }
-}
-
-proof fn slides_are_forgotten(transform: Transform, from: Point, to: Point) {
-  require transform.carries(from, to)
-  claim transform.operation.image(from) == identity.image(to)
-
-  spec moved = transform.operation.numerators(from)
-  same_remainder(to.x, moved.0, transform.column, 2 * from.half)
-  same_remainder(to.y, moved.1, transform.row, 2 * from.half)
-}
-
-proof fn home_is_alike(operation: Operation, point: Point) {
-  claim operation.image(identity.image(point)) == operation.image(point)
-
-  product_does_both(identity, operation, operation, point)
-}
-
-proof fn inverse_undoes(operation: Operation, point: Point) {
-  claim operation.inverse().image(operation.image(point)) == identity.image(point)
-
-  product_does_both(operation, operation.inverse(), identity, point)
-}
-
-proof fn product_does_both(first: Operation, next: Operation, product: Operation, point: Point) {
-  require first.then(next) == product
-  claim product.image(point) == next.image(first.image(point))
-
-  // The two ways differ by the cells that were dropped from the image, and from the product's
-  // slide.
-  spec whole = 2 * point.half
-  spec between = first.image(point)
-  spec cell = first.cell_of(point)
-  prove between.x == first.numerators(point).0 - cell.0 * whole
-  prove between.y == first.numerators(point).1 - cell.1 * whole
-
-  spec slide_x = next.xx * first.halves_x + next.xy * first.halves_y + next.halves_x
-  spec slide_y = next.yx * first.halves_x + next.yy * first.halves_y + next.halves_y
-  spec columns = slide_x.floor_div(2) - next.xx * cell.0 - next.xy * cell.1
-  spec rows = slide_y.floor_div(2) - next.yx * cell.0 - next.yy * cell.1
-  prove product.halves_x == slide_x - 2 * slide_x.floor_div(2)
-  prove product.halves_y == slide_y - 2 * slide_y.floor_div(2)
-  same_remainder(next.numerators(between).0, product.numerators(point).0, columns, whole)
-  same_remainder(next.numerators(between).1, product.numerators(point).1, rows, whole)
-}
-
-proof fn same_remainder(a: Int, b: Int, times: Int, divisor: Int) {
-  require divisor > 0, a == b + times * divisor
-  claim a.floor_mod(divisor) == b.floor_mod(divisor)
 }

@@ -1,9 +1,9 @@
 // The upright rectangle that a printer repeats without a seam.
 
-part proofs/tile
+part exact_page, proofs/tile
 
 import ./cell { Cell }
-import ./fraction { Fraction, equal_is_a_multiple }
+import ./fraction { Fraction }
 import ./frame { Frame, Step, max_reach }
 import ./plane { Motion, Spot, left_of_four_sides_is_covered, sign, spot, turn }
 import ./point { Point }
@@ -46,6 +46,11 @@ pub fn Tile.new(cell: Cell) -> Tile fails Problem {
     outline: Shape.polygon(corners),
     frame,
   }
+}
+
+// Whether the cells have tiles whose sides are the same slides.
+pub spec fn have_one_frame(a: Cell, b: Cell) -> Bool {
+  has_tile(a) and a.kind.frame() == b.kind.frame() and a.turns == b.turns
 }
 
 // Fractions of a tile's width and of its height.

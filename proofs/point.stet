@@ -2,15 +2,7 @@
 
 part of point
 
-pub proof fn one_place_is_one_point(p: Point, q: Point) {
-  require p.x * q.half == q.x * p.half, p.y * q.half == q.y * p.half
-  claim p == q
-
-  half_is_least(p, q)
-  half_is_least(q, p)
-}
-
-proof fn half_is_least(p: Point, q: Point) {
+internal proof fn half_is_least(p: Point, q: Point) {
   require p.x * q.half == q.x * p.half, p.y * q.half == q.y * p.half
   claim p.half <= q.half
 

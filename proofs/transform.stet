@@ -1,4 +1,4 @@
-// Why products and inverses keep the lengths that their operations keep.
+// Why products and inverses have the right slides, and keep the lengths that their operations keep.
 
 part of transform
 
@@ -58,4 +58,21 @@ proof fn slide_comes_back(first: Transform, o: Operation, x: Int, y: Int) {
   prove o.halves_y + 2 * (-y).floor_div(2) == -y
   prove a.xx * x + a.xy * y == first_x
   prove a.yx * x + a.yy * y == first_y
+}
+
+internal proof fn slides_add_up(
+  first: Transform,
+  next: Transform,
+  both: Transform,
+  from: Point,
+  to: Point,
+) {
+  spec o = next.operation
+  spec slide = first.slide_in_halves()
+
+  require first.carries(from, to), first.operation.then(o) == both.operation
+  require both.slide_in_halves().0 == o.xx * slide.0 + o.xy * slide.1 + next.slide_in_halves().0
+  require both.slide_in_halves().1 == o.yx * slide.0 + o.yy * slide.1 + next.slide_in_halves().1
+
+  claim both.exact_x(from) == next.exact_x(to) and both.exact_y(from) == next.exact_y(to)
 }
