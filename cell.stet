@@ -90,7 +90,7 @@ pub fn Cell.diamond(width: F64, height: F64) -> Cell fails Problem {
   cell_of(:staggered(Staggered { width, height, layout: :diamond }))
 }
 
-fn cell_of(kind: Kind, turns: QuarterTurns = 0) -> Cell {
+internal fn cell_of(kind: Kind, turns: QuarterTurns = 0) -> Cell {
   (a, b, degrees) = kind.sides_and_angle()
   Cell { a, b, degrees, kind, turns }
 }

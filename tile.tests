@@ -1,5 +1,6 @@
 import ./point { max_number }
-import ./tests/samples { Near, tiled_cells, turned }
+import ./tests/cells { tiled_cells, turned }
+import ./tests/samples { Near }
 
 fn described(cell: Cell) -> Text {
   tile = Tile(cell)

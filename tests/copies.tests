@@ -7,41 +7,38 @@ import ../point { Point, max_number }
 import ../shape { Shape }
 import ../tile { Tile }
 import ../transform { Transform }
+import ./cells { tiled_cells }
 import ./model { Dot, Figure }
-import ./samples { pattern_of, random_figure, shape_of, tiled_cells }
+import ./samples { formulas, pattern_of, random_figure, shape_of }
 
 // Nearly all of the home cell, without the far edges that belong to its neighbors.
 fn home() -> Shape { Shape.box(0, 0, 999, 999, over: 1000) }
 
-fn formulas(group: Group, motif: Shape, window: Shape) -> Text {
-  pattern_of(group)
-    .copies(motif, window)
-    .map(each => "{each.transform} {each.handedness}")
-    .join("; ")
-}
-
 test "each copy has its transform and its handedness" {
   dot = Shape.dot(Point(1, 2, over: 10))
-  expect formulas(:pg, dot, home()) == "(x, y) same; (-x+1, y+1/2) mirrored"
-  expect formulas(:p1, dot, Shape.box(-1, 3, 1, 4)) == "(x-1, y+3) same; (x, y+3) same"
+  expect formulas(pattern_of(:pg).copies(dot, home())) == "(x, y) same; (-x+1, y+1/2) mirrored"
+  expect formulas(pattern_of(:p1).copies(dot, Shape.box(-1, 3, 1, 4)))
+    == "(x-1, y+3) same; (x, y+3) same"
 }
 
 test "a point on a mirror or a center is listed once, and unmirrored" {
-  expect formulas(:pm, Shape.dot(Point(5, 2, over: 10)), home()) == "(x, y) same"
-  expect formulas(:p6m, Shape.dot(Point(0, 0)), home()) == "(x, y) same"
-  expect formulas(:p3m1, Shape.dot(Point(1, 2, over: 3)), home()) == "(x, y) same"
+  expect formulas(pattern_of(:pm).copies(Shape.dot(Point(5, 2, over: 10)), home())) == "(x, y) same"
+  expect formulas(pattern_of(:p6m).copies(Shape.dot(Point(0, 0)), home())) == "(x, y) same"
+  expect formulas(pattern_of(:p3m1).copies(Shape.dot(Point(1, 2, over: 3)), home()))
+    == "(x, y) same"
 }
 
 test "a stroke along a mirror is listed once, and one across it both ways" {
   along = Shape.stroke([Point(5, 2, over: 10), Point(5, 7, over: 10)])
   across = Shape.stroke([Point(4, 2, over: 10), Point(6, 2, over: 10)])
-  expect formulas(:pm, along, home()) == "(x, y) same"
-  expect formulas(:pm, across, home()) == "(x, y) same; (-x+1, y) mirrored"
+  expect formulas(pattern_of(:pm).copies(along, home())) == "(x, y) same"
+  expect formulas(pattern_of(:pm).copies(across, home())) == "(x, y) same; (-x+1, y) mirrored"
 }
 
 test "a stroke from one mirror to another still has its mirror image" {
   stroke = Shape.stroke([Point(0, 1, over: 4), Point(2, 2, over: 4)])
-  expect formulas(:pm, stroke, Shape.box(1, 0, 9, 9, over: 10)) == "(x, y) same; (-x+1, y) mirrored"
+  expect formulas(pattern_of(:pm).copies(stroke, Shape.box(1, 0, 9, 9, over: 10)))
+    == "(x, y) same; (-x+1, y) mirrored"
 }
 
 test "a dot's copies in the home cell are its orbit" {

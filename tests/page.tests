@@ -7,22 +7,15 @@ import ../pattern { Pattern }
 import ../point { Point }
 import ../shape { Shape }
 import ../transform { Operation, Transform }
-import ./samples { Near, backward_half_brick, turned }
+import ./cells {
+  Sizes, cells_of, everyday_cells, extreme_sizes, plainest_cell, random_angled_cell,
+  staggered_forms, suited, turned,
+}
+import ./samples { Near }
 
 fn at(x: F64, y: F64) -> PagePoint { PagePoint { x, y } }
 
 fn is_near(a: F64, b: F64) -> Bool { (a - b).abs() < 1e-9 }
-
-// A cell with no more symmetry than the group needs.
-fn plainest_cell(group: Group) -> Cell {
-  match group.lattice {
-    :oblique => Cell(30.0, 50.0, 70.0)
-    :rectangular => Cell(30.0, 50.0)
-    :rhombic => Cell(40.0, 40.0, 25.0)
-    :square => Cell(40.0, 40.0)
-    :hexagonal => Cell(40.0, 40.0, 120.0)
-  }
-}
 
 test "the first side is along x, and the second is turned toward y" {
   expect Cell(30.0, 50.0).to_page(Point(1, 3, over: 2)) == at(15.0, 75.0)
@@ -142,15 +135,6 @@ test "a huge cell has a window" {
   expect dots_in_view(Cell(side, side), at(0.5 * side, 0.5 * side), at(1.5 * side, 1.5 * side)) == 1
 }
 
-// A cell in any unit, which may be very long, very tall or nearly flat.
-fn random_cell(edit rng: random.Rng) -> Cell {
-  short = (1.0 + rng.float()) * 10.0.powi(rng.below(561) - 280)
-  long = short * 10.0.pow(9.0 * rng.float())
-  flat = 10.0.pow(-12.0 * rng.float())
-  degrees = [90.0, 1.0 + 178.0 * rng.float(), flat, 180.0 - flat][rng.below(4)]
-  if rng.below(2) == 0 { Cell(long, short, degrees) } else { Cell(short, long, degrees) }
-}
-
 // A point that may be a hundred billion cells out.
 fn random_point(edit rng: random.Rng) -> Point {
   far = 7 * 10.pow(rng.below(12))
@@ -174,7 +158,7 @@ fn random_opposite(edit rng: random.Rng, cell: Cell, corner: PagePoint) -> PageP
 test "in any cell, a window keeps a point on its corner" (seed: u64) {
   var rng = random.new(seed)
   for _ in 0..50 {
-    cell = random_cell(edit rng)
+    cell = random_angled_cell(edit rng)
     point = random_point(edit rng)
     place = cell.to_page(point)
     for corner in [place, at(place.x, F64(point.y) / F64(point.denominator()) * row_height(cell))] {
@@ -186,7 +170,7 @@ test "in any cell, a window keeps a point on its corner" (seed: u64) {
 test "in any cell, a window adds at most two millionths of a column or a row" (seed: u64) {
   var rng = random.new(seed)
   for _ in 0..50 {
-    cell = random_cell(edit rng)
+    cell = random_angled_cell(edit rng)
     point = random_point(edit rng)
     corner = cell.to_page(point)
     opposite = random_opposite(edit rng, cell, corner)
@@ -209,17 +193,6 @@ test "the identity's matrix leaves a copy alone in a nearly flat or a tiny cell"
   expect cell.matrix(Transform { operation: Operation { xx: 1, yy: 1 } }) == unmoved
 }
 
-// Changes just what the group needs of the cell.
-fn suited(cell: Cell, group: Group) -> Cell {
-  match group.lattice {
-    :oblique => cell
-    :rectangular => Cell(cell.a, cell.b)
-    :rhombic => Cell(cell.a, cell.a, cell.degrees)
-    :square => Cell(cell.a, cell.a)
-    :hexagonal => Cell(cell.a, cell.a, if cell.degrees < 90.0 { 60.0 } else { 120.0 })
-  }
-}
-
 fn expect_rigid(pattern: Pattern) {
   for operation in pattern.operations {
     m = pattern.cell.matrix(Transform { operation })
@@ -234,7 +207,7 @@ test "in any cell, a matrix is rigid, and moves the cell's sides as its transfor
 ) {
   var rng = random.new(seed)
   for group in Group.all {
-    cell = suited(random_cell(edit rng), group)
+    cell = suited(random_angled_cell(edit rng), group)
     pattern = Pattern(group, cell)
     expect_rigid(pattern)
     for operation in pattern.operations {
@@ -282,18 +255,6 @@ test "a quarter turn lays pm's mirror level" {
   expect numbers(cell.matrix(mirror)) == "1 0 0 -1 0 0"
 }
 
-// A cell of each kind, at an everyday size.
-fn everyday_cells() -> List<Cell> {
-  [
-    Cell(30.0, 50.0, 70.0),
-    Cell(40.0, 40.0),
-    Cell.drop(60.0, 80.0, 2, over: 7),
-    Cell.brick(90.0, 30.0, 999, over: 1000),
-    backward_half_brick(40.0, 30.0),
-    Cell.diamond(60.0, 100.0),
-  ]
-}
-
 test "each turn takes (x, y) to (-y, x), and four give back the cell" (near: Near) {
   for cell in everyday_cells() {
     for times in 1..=4 {
@@ -330,7 +291,7 @@ test "turned or not, snaps, matrices and windows agree with places" (
 
 test "in any cell, a viewport that turns with it keeps its window" (seed: u64) {
   var rng = random.new(seed)
-  var cell = random_cell(edit rng)
+  var cell = random_angled_cell(edit rng)
   var corner = cell.to_page(random_point(edit rng))
   var opposite = random_opposite(edit rng, cell, corner)
   window = cell.window(corner, opposite)
@@ -349,7 +310,7 @@ test "in any turned cell, a matrix is rigid, and nothing that's exact changes" (
   var rng = random.new(seed)
   (dot, window) = (Shape.dot(near.point()), Shape.box(0, 0, 2, 1))
   for group in Group.all {
-    before = Pattern(group, suited(random_cell(edit rng), group))
+    before = Pattern(group, suited(random_angled_cell(edit rng), group))
     after = Pattern(group, turned(before.cell, 1 + rng.below(3)))
     expect_rigid(after)
     expect after.operations == before.operations
@@ -382,17 +343,6 @@ test "a diamond's mirror is upright" {
   expect numbers(cell.matrix(mirror)) == "-1 0 0 1 0 0"
 }
 
-fn random_repeat(edit rng: random.Rng, width: F64, height: F64) -> Cell {
-  over = [2, 3, 1000, 2 + rng.below(999)][rng.below(4)]
-  numerator = [1, over - 1, 1 + rng.below(over - 1)][rng.below(3)]
-  match rng.below(4) {
-    0 => Cell.drop(width, height, numerator, over)
-    1 => Cell.brick(width, height, numerator, over)
-    2 => backward_half_brick(width, height)
-    else => Cell.diamond(width, height)
-  }
-}
-
 // A width and a height may differ by more than a float can hold.
 fn random_length(edit rng: random.Rng) -> F64 {
   (1.0 + rng.float()) * 10.0.powi(rng.below(561) - 280)
@@ -400,9 +350,12 @@ fn random_length(edit rng: random.Rng) -> F64 {
 
 test "in any repeat, a window covers its viewport, and two millionths more at most" (seed: u64) {
   var rng = random.new(seed)
-  for _ in 0..200 {
-    (width, height) = (random_length(edit rng), random_length(edit rng))
-    cell = random_repeat(edit rng, width, height)
+  forms = staggered_forms()
+  for n in 0..50 * forms.size {
+    (form, sizes) = (forms[n % forms.size], extreme_sizes(edit rng))
+    (width, height) =
+      (sizes.width, if form == :square_diamond { sizes.width } else { sizes.height })
+    cell = form.cell(sizes)
     point = random_point(edit rng)
     corner = cell.to_page(point)
     expect cell.snap(corner, over: 7) == point
@@ -423,15 +376,10 @@ test "in any repeat, a window covers its viewport, and two millionths more at mo
 
 test "a matrix is rigid at the ends of what a repeat accepts, turned or not" {
   lengths = [0.0.nextafter(1.0), 0.1, 3.0, F64.max_value()]
-  (width, height) = (each(lengths), each(lengths))
-  cells = [
-    Cell.drop(width, height, 1, 3),
-    Cell.brick(width, height, 999, 1000),
-    Cell.diamond(width, height),
-  ]
-  for cell in cells {
+  sizes = Sizes { width: each(lengths), height: each(lengths), fraction: each((1, 3), (999, 1000)) }
+  for cell in cells_of(staggered_forms(), sizes, times: each(0..4)) {
     for group in Group.all.filter(group => cell.suits(group.lattice)) {
-      for times in 0..4 { expect_rigid(Pattern(group, turned(cell, times))) }
+      expect_rigid(Pattern(group, cell))
     }
   }
 }

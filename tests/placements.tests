@@ -7,11 +7,8 @@ import ../point { Point, max_number }
 import ../shape { Shape }
 import ../tile { Tile }
 import ../transform { Transform }
-import ./samples { random_figure, shape_of, tiled_cells, turned }
-
-fn formulas(copies: [MotifCopy]) -> Text {
-  copies.map(each => "{each.transform} {each.handedness}").join("; ")
-}
+import ./cells { tiled_cells, turned }
+import ./samples { formulas, random_figure, shape_of }
 
 fn dot(x: Int, y: Int, over: Int) -> Shape { Shape.dot(Point(x, y, over)) }
 

@@ -1,7 +1,7 @@
 import ../cell { Cell }
 import ../point { Point }
 import ../tile { Tile }
-import ./samples { backward_half_brick, tiled_cells }
+import ./cells { backward_brick, tiled_cells }
 
 // Expects the page to be scaled by a factor along each axis, and the reported sides to follow it.
 fn expect_scaled(before: Cell, after: Cell, along_x: F64, along_y: F64) {
@@ -28,5 +28,6 @@ test "scaling a square or hexagonal cell moves places alike both ways" {
 
 test "a stretched hexagonal cell is a half brick that leans the same way" {
   expect Cell(40.0, 40.0, 60.0).stretched_to(70.0) == Cell.brick(40.0, 35.0, 1, over: 2)
-  expect backward_half_brick(40.0, 20.0).degrees.is_near(135.0, 1e-12)
+  expect Cell(40.0, 40.0, 120.0).stretched_to(40.0) == backward_brick(40.0, 20.0)
+  expect backward_brick(40.0, 20.0).degrees.is_near(135.0, 1e-12)
 }

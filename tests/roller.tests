@@ -8,7 +8,8 @@ import ../point { Point }
 import ../shape { Shape }
 import ../tile { Tile }
 import ../transform { Operation, Transform }
-import ./samples { Near, random_figure, shape_of, tiled_cells, turned }
+import ./cells { Sizes, cells_of, extreme_sizes, tiled_cells, tiled_forms, turned }
+import ./samples { Near, random_figure, shape_of }
 
 const least = 0.0.nextafter(1.0)
 
@@ -184,30 +185,6 @@ test "fitting changes nothing that's given in fractions of the cell" (seed: u64,
   }
 }
 
-// A width and a height may differ by more than a float can hold.
-fn random_cells(edit rng: random.Rng) -> List<Cell> {
-  width = (1.0 + rng.float()) * 10.0.powi(rng.below(561) - 280)
-  height = (1.0 + rng.float()) * 10.0.powi(rng.below(561) - 280)
-  over = 2 + rng.below(999)
-  cells_of(width, height, 1 + rng.below(over - 1), over, times: rng.below(4))
-}
-
-// One of each kind of cell that has a tile, turned so many times.
-fn cells_of(width: F64, height: F64, numerator: Int, over: Int, times: Int) -> List<Cell> {
-  cells = [
-    Cell(width, height),
-    Cell(width, width),
-    Cell(width, width, 60.0),
-    Cell(width, width, 120.0),
-    Cell.drop(width, height, numerator, over),
-    Cell.brick(width, height, numerator, over),
-    Cell.diamond(width, height),
-    Cell.diamond(width, width),
-  ]
-
-  cells.map(cell => turned(cell, times))
-}
-
 test "in decimal sizes, the repeats are those that exact sums give" (seed: u64) {
   var rng = random.new(seed)
   power = [-2, rng.below(401) - 200][rng.below(2)]
@@ -260,7 +237,7 @@ fn expect_fitted(pattern: Pattern, circumference: F64, repeats: Int) {
 
 test "in any cell, whole tiles go round, and the width only changes where it has to" (seed: u64) {
   var rng = random.new(seed)
-  for cell in random_cells(edit rng) {
+  for cell in cells_of(tiled_forms(), extreme_sizes(edit rng), times: rng.below(4)) {
     for group in Group.all.filter(group => cell.suits(group.lattice)) {
       repeats = [1, 1 + rng.below(20), 1 + rng.below(1_000_000), 1_000_000][rng.below(4)]
       tiles = F64(repeats) + 0.999 * (rng.float() - 0.5)
@@ -273,7 +250,8 @@ test "in any cell, whole tiles go round, and the width only changes where it has
 test "at the ends of a float's range, a fit is either a real cell or refused for its size" {
   lengths = [least, 7.0 * least, F64.smallest_normal(), 3.0, 1e308, F64.max_value()]
   (width, height, circumference) = (each(lengths), each(lengths), each(lengths))
-  for cell in cells_of(width, height, 999, over: 1000, times: each(0, 1)) {
+  sizes = Sizes { width, height, fraction: (999, 1000) }
+  for cell in cells_of(tiled_forms(), sizes, times: each(0, 1)) {
     expect Tile(cell).height > 0.0
     for group in Group.all.filter(group => cell.suits(group.lattice)) {
       if circumference / Tile(cell).height > 2e6 {

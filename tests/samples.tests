@@ -1,10 +1,10 @@
-// Values for generated tests.
+// The points, shapes and patterns that the tests share. Their cells are in cells.tests.
 
 import random
 
 import ../cell { Cell }
 import ../group { Group }
-import ../pattern { Pattern }
+import ../pattern { MotifCopy, Pattern }
 import ../point { Point }
 import ../shape { Shape }
 import ./model { Dot, Figure }
@@ -48,29 +48,6 @@ pub fn shape_of(figure: Figure, over: Int) -> Shape {
   if figure.is_filled { Shape.polygon(points) } else { Shape.stroke(points) }
 }
 
-pub fn turned(cell: Cell, times: Int) -> Cell {
-  if times == 0 { cell } else { turned(cell.turned(), times - 1) }
-}
-
-// The cell whose sides are (width, 0) and (-width / 2, height).
-pub fn backward_half_brick(width: F64, height: F64) -> Cell {
-  Cell(width, width, 120.0).stretched_to(2.0 * height)
-}
-
-// Each kind of cell that has a tile, after each number of turns.
-pub fn tiled_cells() -> List<Cell> {
-  cells = [
-    Cell(80.0, 60.0),
-    Cell(50.0, 50.0),
-    Cell(40.0, 40.0, 60.0),
-    Cell(40.0, 40.0, 120.0),
-    Cell.drop(60.0, 80.0, 1, over: 2),
-    Cell.drop(60.0, 80.0, 6, over: 10),
-    Cell.brick(90.0, 30.0, 5, over: 6),
-    backward_half_brick(40.0, 30.0),
-    Cell.diamond(60.0, 100.0),
-    Cell.diamond(50.0, 50.0),
-  ]
-
-  cells.flat_map(cell => List.filled_by(4, times => turned(cell, times)))
+pub fn formulas(copies: [MotifCopy]) -> Text {
+  copies.map(each => "{each.transform} {each.handedness}").join("; ")
 }

@@ -6,7 +6,7 @@ import ../page { PagePoint }
 import ../pattern { Pattern }
 import ../point { Point }
 import ../transform { Operation, Transform, identity }
-import ./samples { backward_half_brick, turned }
+import ./cells { Form, cells_of, typed_sizes }
 
 fn snapped(cell: Cell, x: F64, y: F64, over: Int) -> Point { cell.snap(PagePoint { x, y }, over) }
 
@@ -30,36 +30,11 @@ test along_square {
   320.0, -279.0 => "(-5231/6000, 0)"
 }
 
-// One of each kind of cell, in any unit, and turned or not.
-fn random_cells(edit rng: random.Rng) -> List<Cell> {
-  unit = 10.0.powi([-1, rng.below(401) - 200][rng.below(2)])
-  (width, height) = (F64(1 + rng.below(999)) * unit, F64(1 + rng.below(999)) * unit)
-  degrees = F64(10 + rng.below(1781)) / 10.0
-  over = 2 + rng.below(999)
-  numerator = 1 + rng.below(over - 1)
-  cells = [
-    Cell(width, height, degrees),
-    Cell(width, width, degrees),
-    Cell(width, height),
-    Cell(width, width),
-    Cell(width, width, 60.0),
-    Cell(width, width, 120.0),
-    Cell.drop(width, height, numerator, over),
-    Cell.brick(width, height, numerator, over),
-    backward_half_brick(width, height),
-    Cell.diamond(width, height),
-    Cell.diamond(width, width),
-  ]
-
-  times = rng.below(4)
-  cells.map(cell => turned(cell, times))
-}
-
 fn within(edit rng: random.Rng, reach: Int) -> Int { rng.below(2 * reach + 1) - reach }
 
 test "each coordinate goes to its nearest step, and from halfway to the even one" (seed: u64) {
   var rng = random.new(seed)
-  for cell in random_cells(edit rng) {
+  for cell in cells_of(Form.all, typed_sizes(edit rng), times: rng.below(4)) {
     // These steps are no multiple of 12, so mirrors play no part.
     over = 12 * within(edit rng, 1000) + 1 + rng.below(11)
     reach = over.abs() * 10.pow(rng.below(4))
@@ -79,7 +54,7 @@ fn whole_steps(thousandths: Int) -> Int {
 
 test "in an even number of steps, places that are whole cells apart stay so" (seed: u64) {
   var rng = random.new(seed)
-  for cell in random_cells(edit rng) {
+  for cell in cells_of(Form.all, typed_sizes(edit rng), times: rng.below(4)) {
     over = [2, 12, -12][rng.below(3)] * (1 + rng.below(1000))
     for _ in 0..20 {
       halves = 2 * over.abs()
@@ -167,7 +142,7 @@ test "a place goes to the nearest point on all of its mirrors, and no other line
   seed: u64,
 ) {
   var rng = random.new(seed)
-  for cell in random_cells(edit rng) {
+  for cell in cells_of(Form.all, typed_sizes(edit rng), times: rng.below(4)) {
     mirrored = reflections(cell)
     twelfth = [1, -1, 100, 1 + rng.below(10_000)][rng.below(4)]
     (over, reach) = (12 * twelfth, 12 * 10.pow(rng.below(6)))
@@ -182,7 +157,7 @@ test "a place goes to the nearest point on all of its mirrors, and no other line
 
 test "a place stays on its mirrors, even in steps that floats can't tell apart" (seed: u64) {
   var rng = random.new(seed)
-  for cell in random_cells(edit rng) {
+  for cell in cells_of(Form.all, typed_sizes(edit rng), times: rng.below(4)) {
     mirrored = reflections(cell)
     digits = rng.below(12)
     (over, reach) = (12 * 10.pow(15 - digits), 12 * 10.pow(digits))
