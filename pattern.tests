@@ -57,7 +57,7 @@ test "an angle can't be off by the least amount" {
   )
 }
 
-test "a group is matched with a repeat's exact shape" {
+test "a group is matched with a staggered cell's exact shape" {
   expect Pattern(:p4m, Cell.diamond(50.0, 50.0)) succeeds
   expect Pattern(:p4m, Cell.brick(50.0, 50.0, 0, over: 1)) succeeds
   expect Pattern(:p4m, Cell.diamond(1.0, 1.0000000000000002)) fails :unsuitable_cell(:p4m)

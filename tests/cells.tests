@@ -71,8 +71,7 @@ pub fn everyday_cells() -> List<Cell> {
 
 // The examples of every form that has a tile, after each number of turns.
 pub fn tiled_cells() -> List<Cell> {
-  cells = tiled_forms().flat_map(form => form.examples())
-  cells.flat_map(cell => List.filled_by(4, times => turned(cell, times)))
+  at_each_turn(tiled_forms().flat_map(form => form.examples()))
 }
 
 // An example with no more symmetry than the group needs.
@@ -98,6 +97,10 @@ pub fn cells_of(forms: [Form], sizes: Sizes, times: Int) -> List<Cell> {
 
 pub fn turned(cell: Cell, times: Int) -> Cell {
   if times == 0 { cell } else { turned(cell.turned(), times - 1) }
+}
+
+pub fn at_each_turn(cells: [Cell]) -> List<Cell> {
+  cells.flat_map(cell => List.filled_by(4, times => turned(cell, times)))
 }
 
 // Sizes as a person would type them: a few digits each, in one unit of any size.

@@ -115,7 +115,7 @@ test "placements aren't refused at the ends of the range" {
 }
 
 // No Point can hold most of the fine one's copies, so it's compared with a coarser one beside it.
-test "nor are those of the finest point" {
+test "the finest point's placements aren't refused" {
   pattern = Pattern(:p2, each(tiled_cells()))
   expect pattern.placements(dot(-1, 3, max_number)) == pattern.placements(dot(-1, 3, 1000))
 }

@@ -4,6 +4,7 @@ import random
 
 import ../cell { Cell }
 import ../group { Group }
+import ../page { PagePoint }
 import ../pattern { MotifCopy, Pattern }
 import ../point { Point }
 import ../shape { Shape }
@@ -51,3 +52,5 @@ pub fn shape_of(figure: Figure, over: Int) -> Shape {
 pub fn formulas(copies: [MotifCopy]) -> Text {
   copies.map(each => "{each.transform} {each.handedness}").join("; ")
 }
+
+pub fn at(x: F64, y: F64) -> PagePoint { PagePoint { x, y } }

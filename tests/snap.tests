@@ -6,9 +6,34 @@ import ../page { PagePoint }
 import ../pattern { Pattern }
 import ../point { Point }
 import ../transform { Operation, Transform, identity }
-import ./cells { Form, cells_of, typed_sizes }
+import ./cells { Form, at_each_turn, cells_of, everyday_cells, plainest_cell, typed_sizes }
+import ./samples { Near, at }
 
 fn snapped(cell: Cell, x: F64, y: F64, over: Int) -> Point { cell.snap(PagePoint { x, y }, over) }
+
+test "a place snaps to the nearest step" {
+  expect Cell(30.0, 50.0).snap(at(10.4, -24.0), over: 12) == Point(4, -6, over: 12)
+}
+
+test "a point comes back from the page" (group: Group, near: Near) {
+  cell = plainest_cell(group)
+  expect cell.snap(cell.to_page(near.point()), over: 84_000) == near.point()
+}
+
+test "turned or not, a point comes back from the page" (near: Near) {
+  for cell in at_each_turn(everyday_cells()) {
+    expect cell.snap(cell.to_page(near.point()), over: 84_000) == near.point()
+  }
+}
+
+test "a place that has no point is refused" {
+  cell = Cell(1.0, 1.0)
+  bad = each(F64.infinity(), 0.0 / 0.0)
+  expect cell.snap(at(0.0, bad), over: 12) fails :not_finite
+  expect cell.snap(at(bad, 0.0), over: 12) fails :not_finite
+  expect cell.snap(at(1e300, 0.0), over: 12) fails :out_of_range
+  expect cell.snap(at(1.0, 0.0), over: 0) fails :zero_denominator
+}
 
 test "a click on a dot's copy finds the dot" {
   cell = Cell(64.0, 64.0)
