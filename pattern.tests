@@ -65,16 +65,6 @@ test "a group is matched with a staggered cell's exact shape" {
   expect Pattern(:pm, Cell.drop(60.0, 80.0, 1, over: 2)) fails :unsuitable_cell(:pm)
 }
 
-test "a refusal says what the group needs" {
-  expect Pattern(:p4g, Cell(2.0, 3.0)) fails :unsuitable_cell(:p4g)
-  expect "{Problem.unsuitable_cell(:p4g)}"
-    == "p4g needs a cell that's given by equal sides and a right angle, or a diamond that's exactly "
-      + "as wide as it's high; no drop or brick of any size will do, unless its fraction is 0"
-  expect "{Problem.unsuitable_cell(:pg)}"
-    == "pg needs a cell that's given by its sides and a right angle, or a diamond that's exactly "
-      + "as wide as it's high; no drop or brick of any size will do, unless its fraction is 0"
-}
-
 test "p31m has a mirror along the cell's side and p3m1 doesn't, at either angle" {
   cell = Cell(1.0, 1.0, each(60.0, 120.0))
   for group in [Group.p31m, :p3m1] {

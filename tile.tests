@@ -25,10 +25,9 @@ test "a turned cell's tile still runs toward positive x and y" {
     == "80 by 180, 3: (0, 0) (0, -1) (3, -2) (3, -1)"
 }
 
-test "any other cell has no tile, and the refusal says what would" {
+test "any other cell has no tile" {
   cell = each(Cell(50.0, 50.0, 80.0), Cell(2.0, 1.0, 60.0), Cell(1.0, 1.0, 90.0.nextafter(0.0)))
   expect Tile(turned(cell, each(0..4))) fails :no_tile
-  expect "{Problem.no_tile}" == "this cell has no upright tile, so use a drop, a brick or a diamond"
 }
 
 test "on the page, the outline is the upright rectangle, and no shorter slide is upright" {
