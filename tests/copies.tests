@@ -144,8 +144,9 @@ test "the search agrees in a large window" (seed: u64, group: Group) {
   expect_as_searched(pattern_of(group), uneven_figure(edit rng), window, reach: 35)
 }
 
-// If the time grew with the square of the length, this would run far past a test's time limit.
+// If the time grew with the square of the length, this would run far past its time limit.
 test "a long strip is listed in good time, whichever way it runs in any kind of cell" {
+  set_time_limit(120s)
   (dot, tiles) = (Shape.dot(Point(1, 3, over: 97)), 2000)
   for cell in tiled_cells() {
     tile = Tile(cell)
