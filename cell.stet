@@ -36,7 +36,7 @@ pub fn Cell.new(a: F64, b: F64, degrees: F64 = 90.0) -> Cell fails Problem {
 
   has_area = a > 0.0 and b > 0.0 and 0.0 < degrees < 180.0
   if not (has_area and a.is_finite() and b.is_finite()) { fail Problem.impossible_cell }
-  cell_of(:angled(Angled { a, b, degrees }))
+  Cell { a, b, degrees, kind: :angled(Angled { a, b, degrees }), turns: 0 }
 }
 
 // Returns the cell whose sides are (width, f * height) and (0, height), where f is numerator /

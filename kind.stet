@@ -73,7 +73,7 @@ internal fn Kind.just_beyond(self, place: PagePoint, sign_x: F64, sign_y: F64) -
 }
 
 // Returns the sides of the cell's tile, if it has one.
-internal fn Kind.frame(self) -> Frame? {
+internal inline fn Kind.frame(self) -> Frame? {
   match self {
     :angled(cell) => cell.frame()
     :staggered(cell) => cell.frame()
