@@ -15,7 +15,6 @@ fn Search.new(motif: Shape, window: Shape) -> Search fails Problem {
   claim if is_ordinary(motif) { succeeds }
 
   around = cells_around(identity, motif)
-  proof identity_moves_nothing(motif.region())
   prove if is_ordinary(motif) { around.is_inside(cells_within(ordinary_reach)) } by {
     stays_near(motif, identity)
   }
@@ -70,8 +69,6 @@ fn Search.add_copies(self, edit copies: List<MotifCopy>, operation: Operation, b
   claim if is_ordinary(@window) and are_ordinary_slides(band) { succeeds }
 
   for row in band.first_row..band.last_row + 1 {
-    invariant @has_listed_rows(copies, operation, row)
-
     for column in band.first_column..band.last_column + 1 {
       invariant @has_listed_up_to(copies, operation, column, row)
 

@@ -11,6 +11,4 @@ proof fn tolerance_is_between(tiles: F64, whole: Int) {
   claim if whole >= 0 { 6e-16 * halfway <= rounding * halfway < 12e-16 * halfway }
   claim if whole >= 0 { not rounds_above(tiles, whole + 1) }
   claim if whole >= 1 { not rounds_to_at_most(tiles, whole - 1) }
-
-  prove if whole >= 0 { 0.5 <= halfway <= 2e6 }
 }
