@@ -257,9 +257,9 @@ circumference, to one part in 10^15. If they don't, it fails with `:size_out_of_
 [tests/cells.tests](tests/cells.tests) lists the forms of cell that the tests cover.
 - **Groups.** Each is compared with the crystallographers' tables and with Conway's signature. The first
   table above refuses only cells in which the group would stretch or skew a copy.
-- **Copies.** Their order, and which symmetry is listed for each whatever the window, are compared with a
-  search that has its own geometry, up to a billion cells out. Tests also cover how `max_tries` counts,
-  that long strips are listed in good time, and that huge numbers only fail with `:out_of_range`.
+- **Copies.** A search that has its own geometry checks their order, up to a billion cells out, and that
+  the symmetry that's listed for a copy doesn't depend on the window. Tests also cover how `max_tries`
+  counts, that long strips are listed in good time, and that huge numbers only fail with `:out_of_range`.
 - **Placements.** Their order and their symmetries are compared with the copies that reach the outline.
 - **The page.** Tests cover `to_page`, the floats that cells and tiles report, and that a tile's outline
   and places agree with those. They check that a window covers its viewport and little more, and that a
@@ -294,8 +294,9 @@ copies in an exact window.
 Lines have no width here, so a wide pen's ink can reach a viewport or a tile from a copy that misses it.
 For such a pen, use a `cell.window` that goes half of its width further.
 
-Two copies count as one only if each of the motif's points lands on the same place in both. So a shape
-whose points only swap places, such as a square turned about its center, is listed once for each way.
+Two copies count as one only if each of the motif's points lands on the same place in both. So a stroke
+along a mirror is listed once. But a shape whose points only swap places, such as a stroke across a mirror
+or a square turned about its center, is listed once for each way.
 
 ### Fitting
 A cell that already fits is left as it is. Otherwise the tile keeps its width, except where that would
